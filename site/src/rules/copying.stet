@@ -1,0 +1,42 @@
+// Marks what the learner typed against what was played.
+import ./morse { Letter }
+
+// One played letter, and what she typed for it, if anything.
+pub data Hearing { played: Letter, typed: Letter? }
+
+// Why an answer isn't marked at all. These are slips of the keyboard, and not of the ear.
+pub type Slip = blank | too_long | stray(Char)
+
+pub fn Hearing.is_right(self) -> Bool { @typed == @played }
+
+// Spaces and case don't matter, and "?" stands for a letter that she missed.
+pub fn mark(played: [Letter], answer: Str) -> List<Hearing> {
+  var typed = List<Letter?>()
+  for character in answer.chars {
+    if character.is_space() { continue }
+    letter = morse.letter_typed(character)
+    if letter is none and character != '?' { fail Slip.stray(character) }
+    typed.push(letter)
+  }
+
+  if typed.is_empty() { fail Slip.blank }
+  if typed.size > played.size { fail Slip.too_long }
+  line_up(played, typed)
+}
+
+// A short answer has its holes put wherever they leave the most letters right, so that dropping one
+// letter doesn't spoil all those after it.
+fn line_up(played: [Letter], typed: [Letter?]) -> List<Hearing> {
+  first = played.first() else return []
+  if typed.is_empty() {
+    return played.map(letter => Hearing { played: letter, typed: none })
+  }
+
+  kept = [Hearing { played: first, typed: typed[0] }] + line_up(played[1..], typed[1..])
+  if typed.size == played.size { return kept }
+
+  dropped = [Hearing { played: first, typed: none }] + line_up(played[1..], typed)
+  if count_right(dropped) > count_right(kept) { dropped } else { kept }
+}
+
+pub fn count_right(hearings: [Hearing]) -> Int { hearings.count(hearing => hearing.is_right()) }
