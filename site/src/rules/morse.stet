@@ -1,4 +1,5 @@
 // The Morse alphabet.
+import json { Json }
 
 pub table Mark | dots: Int | sound: Str {
   dot          | 1         | "dit"
@@ -45,6 +46,8 @@ pub table Letter | symbol: Str | code: Str {
   six            | "6"         | "-...."
   zero           | "0"         | "-----"
 }
+
+pub Letter is Json
 
 // Letters that are played together, as one word.
 pub type Group = List<Letter>

@@ -1,0 +1,119 @@
+// What the learner can hear: a score for each letter so far, and the pairs that she confuses.
+import json { Json }
+import ./copying { Hearing }
+import ./morse { Letter }
+import ./troubles { Trouble }
+
+// A letter is reliable when 9 of its last 10 hearings were right.
+pub const hearings_kept = 10
+pub const points_needed = 9
+
+pub data Score is Json {
+  recent: List<Bool> = [],  // Whether each of the last hearings was right, oldest first.
+  heard: Int = 0,
+  missed: Int = 0,
+} where recent.size <= hearings_kept
+
+pub fn Score.points(self) -> Int { @recent.count(was_right => was_right) }
+
+pub fn Score.is_reliable(self) -> Bool { @points() >= points_needed }
+
+fn Score.after(self, is_right: Bool) -> Score {
+  oldest = if @recent.size == hearings_kept { 1 } else { 0 }
+  Score {
+    recent: @recent[oldest..] + [is_right],
+    heard: @heard + 1,
+    missed: if is_right { @missed } else { @missed + 1 },
+  }
+}
+
+// Two letters, one of which was taken for the other. `earlier` is the one that's taught first.
+pub data Pair is Json { earlier: Letter, later: Letter }
+
+fn pair_of(a: Letter, b: Letter) -> Pair {
+  if Int(a) < Int(b) { Pair { earlier: a, later: b } } else { Pair { earlier: b, later: a } }
+}
+
+pub type Ear {
+  // There's a score for each letter that has arrived, in the order of `Letter`.
+  pub readonly scores: List<Score>,
+  pub readonly pairs: List<Trouble<Pair>>,
+  pub readonly copies: Int,
+}
+  claim 2 <= @scores.size <= Letter.all.size
+
+pub Ear is Json
+
+pub fn Ear.new() -> Ear { Ear { scores: [Score {}, Score {}], pairs: [], copies: 0 } }
+
+pub fn Ear.knows(self, letter: Letter) -> Bool { Int(letter) < @scores.size }
+
+pub fn Ear.known(self) -> List<Letter> { Letter.all.filter(letter => @knows(letter)) }
+
+pub fn Ear.newest(self) -> Letter { Letter.all[@scores.size - 1] }
+
+pub fn Ear.upcoming(self) -> Letter? { Letter.all.get(@scores.size) }
+
+// A letter that hasn't arrived has an empty score.
+pub fn Ear.score(self, letter: Letter) -> Score { @scores.get(Int(letter)) else Score {} }
+
+// The letters that have arrived, but haven't been in a group yet.
+pub fn Ear.unheard(self) -> List<Letter> { @known().filter(letter => @score(letter).heard == 0) }
+
+pub fn Ear.unreliable(self) -> List<Letter> {
+  @known().filter(letter => not @score(letter).is_reliable())
+}
+
+// This is the only function that changes an Ear.
+pub fn Ear.record(edit self, hearings: [Hearing]) {
+  // One letter arrives if every current one is now reliable, and otherwise none does.
+  spec had = (old @scores).size
+  claim had <= @scores.size <= had + 1
+  claim (@scores.size > had)
+    == (had < 36 and every i in 0..had { @scores[i].recent.count(it => it) >= 9 })
+
+  // A new letter has to earn its own score, so two can't arrive in a row.
+  claim every i in had..@scores.size { @scores[i].recent.is_empty() }
+
+  @pairs = troubles.after(@pairs, @confused_in(hearings), @told_apart_in(hearings))
+  @copies += 1
+  @scores = List.filled_by(@scores.size, i => scored(@scores[i], Letter.all[i], hearings))
+  if @scores.size < Letter.all.size and @scores.all(score => score.is_reliable()) {
+    @scores.push(Score {})
+  }
+}
+
+fn scored(before: Score, letter: Letter, hearings: [Hearing]) -> Score {
+  // A letter only gains a point by being copied right, and only loses one by being missed.
+  spec right = hearings.count(it => it.played == letter and it.typed == letter)
+  spec wrong = hearings.count(it => it.played == letter and it.typed != letter)
+  claim before.points() - wrong <= result.points() <= before.points() + right
+
+  var score = before
+  for hearing in hearings {
+    if hearing.played == letter { score = score.after(hearing.is_right()) }
+  }
+
+  score
+}
+
+// A letter that she hasn't met can't be practiced, so typing one is just a miss.
+fn Ear.confused_in(self, hearings: [Hearing]) -> List<Pair> {
+  hearings.filter_map(hearing => {
+    typed = try hearing.typed
+    if hearing.is_right() or not @knows(typed) or not @knows(hearing.played) { return none }
+    some(pair_of(hearing.played, typed))
+  })
+}
+
+fn Ear.told_apart_in(self, hearings: [Hearing]) -> List<Pair> {
+  @pairs
+    .map(trouble => trouble.what)
+    .filter(pair => was_copied(pair.earlier, hearings) and was_copied(pair.later, hearings))
+}
+
+// Whether the letter was played, and was right each time.
+fn was_copied(letter: Letter, hearings: [Hearing]) -> Bool {
+  own = hearings.filter(hearing => hearing.played == letter)
+  not own.is_empty() and own.all(hearing => hearing.is_right())
+}
