@@ -1,0 +1,146 @@
+// Compares what the learner tapped with the letters that she meant, and finds the timing faults.
+import json { Json }
+import ./morse { Letter }
+import ./reading { Dot, Run, is_long, mark_of }
+import ./timing { Tone }
+
+// The four ways in which timing can change what a listener hears.
+pub type Rhythm = fused(Letter, Letter) | split(Letter) | long_dot(Letter) | short_dash(Letter)
+pub Rhythm is Json
+
+pub fn Rhythm.letters(self) -> List<Letter> {
+  match self {
+    :fused(first, second) => [first, second]
+    :split(letter) | :long_dot(letter) | :short_dash(letter) => [letter]
+  }
+}
+
+pub fn Rhythm.is_in_gap(self) -> Bool { self is :fused(_, _) | :split(_) }
+
+// `at` is the index of the tone that's at fault, or that follows the gap at fault.
+pub data Fault { rhythm: Rhythm, at: Int, ms: Int }
+
+// A letter is mistimed if the right strokes were there, and wrong if they weren't.
+pub type Verdict = clean | mistimed | wrong
+pub data Attempt { letter: Letter, tones: List<Tone>, verdict: Verdict, faults: List<Fault> }
+
+pub data Review { tones: List<Tone>, dot: Dot, attempts: List<Attempt> }
+
+pub fn Review.faults(self) -> List<Fault> { @attempts.flat_map(attempt => attempt.faults) }
+
+pub fn Review.is_clean(self) -> Bool { @attempts.all(attempt => attempt.verdict == :clean) }
+
+pub fn Review.wrong(self) -> List<Attempt> {
+  @attempts.filter(attempt => attempt.verdict == :wrong)
+}
+
+// If no letter could be made out, the dot is only a guess.
+pub fn Review.has_speed(self) -> Bool { @attempts.any(attempt => attempt.verdict != :wrong) }
+
+pub fn Review.read_as(self) -> Text { reading.text_of(reading.runs(@tones, @dot)) }
+
+pub fn review(meant: [Letter], tones: [Tone]) -> Review {
+  require not meant.is_empty()
+
+  // A rough dot is enough to tell which tones belong to which letter. It's then known what each
+  // tone was meant to be, which gives a better measure.
+  rough = rough_dot(meant, tones)
+  made_out = match_up(meant, tones, rough).filter(attempt => attempt.verdict != :wrong)
+  runs = made_out.map(attempt => Run { tones: attempt.tones, marks: attempt.letter.marks() })
+  dot = reading.measure_dot(runs) else rough
+  Review { tones, dot, attempts: match_up(meant, tones, dot) }
+}
+
+// This also works partway through a group.
+pub fn rough_dot(meant: [Letter], tones: [Tone]) -> Dot {
+  marks = meant.flat_map(letter => letter.marks())
+  count = min(marks.size, tones.size)
+  sent_ms = tones[..count].sum(tone => tone.length)
+  meant_dots = marks[..count].sum(mark => mark.dots)
+  reading.guess_dot(tones, max(sent_ms / max(meant_dots, 1), 1))
+}
+
+data Match { cost: Int, attempts: List<Attempt> }
+
+// Shares the tones out among the letters, in the way that needs the fewest mistakes to explain. So
+// a dropped or extra stroke spoils only its own letter.
+fn match_up(meant: [Letter], tones: [Tone], dot: Dot) -> List<Attempt> {
+  // This has the best match of the letters so far to each number of tones.
+  var best: List<Match> = [Match { cost: 0, attempts: [] }]
+  for letter in meant {
+    best = List.filled_by(tones.size + 1, to => {
+      ways = List.filled_by(
+        min(to + 1, best.size),
+        from => best[from].plus(letter, tones[from..to], dot),
+      )
+      ways.min_by(way => way.cost) else panic("a letter can always start at the first tone")
+    })
+  }
+
+  best[tones.size].attempts
+}
+
+// Two timing faults cost more than a wrong letter, so that MK for KM counts as wrong letters.
+const fault_cost = 4
+const wrong_letter_cost = 6
+
+fn Match.plus(self, letter: Letter, tones: [Tone], dot: Dot) -> Match {
+  start = @attempts.sum(attempt => attempt.tones.size)
+  previous = @attempts.last_where(attempt => not attempt.tones.is_empty())?.letter
+  joins = fusion(previous, letter, tones, start, dot)
+  splits = splits_in(letter, tones, start, dot)
+  gap_cost = fault_cost * (joins.size + splits.size)
+
+  marks = mistimed_marks(letter, tones, start, dot) else {
+    wrong = Attempt { letter, tones, verdict: :wrong, faults: joins }
+    surplus = (tones.size - letter.code.size).abs()
+    return Match {
+      cost: @cost + gap_cost + wrong_letter_cost + surplus,
+      attempts: @attempts + [wrong],
+    }
+  }
+
+  faults = (joins + splits + marks).sorted_by(fault => fault.at)
+  attempt = Attempt {
+    letter,
+    tones,
+    verdict: if faults.is_empty() { :clean } else { :mistimed },
+    faults,
+  }
+
+  mark_cost = min(fault_cost * marks.size, wrong_letter_cost)
+  Match { cost: @cost + gap_cost + mark_cost, attempts: @attempts + [attempt] }
+}
+
+fn fusion(previous: Letter?, letter: Letter, tones: [Tone], start: Int, dot: Dot) -> List<Fault> {
+  before = previous else return []
+  first = tones.first() else return []
+  if is_long(first.gap, dot) { return [] }
+  [Fault { rhythm: :fused(before, letter), at: start, ms: first.gap }]
+}
+
+fn splits_in(letter: Letter, tones: [Tone], start: Int, dot: Dot) -> List<Fault> {
+  var faults = List<Fault>()
+  for i, tone in tones {
+    if i > 0 and is_long(tone.gap, dot) {
+      faults.push(Fault { rhythm: :split(letter), at: start + i, ms: tone.gap })
+    }
+  }
+
+  faults
+}
+
+// Gives none if the tones aren't this letter's strokes at all.
+fn mistimed_marks(letter: Letter, tones: [Tone], start: Int, dot: Dot) -> List<Fault>? {
+  if tones.size != letter.code.size { return none }
+  var faults = List<Fault>()
+  for i, mark in letter.marks() {
+    if mark_of(tones[i], dot) == mark { continue }
+    rhythm: Rhythm = if mark == :dot { :long_dot(letter) } else { :short_dash(letter) }
+    faults.push(Fault { rhythm, at: start + i, ms: tones[i].length })
+  }
+
+  // A hand isn't both heavy and light within one letter, so that's a slip of memory, as R for K.
+  if faults.any(fault => fault.rhythm != faults[0].rhythm) { return none }
+  faults
+}
