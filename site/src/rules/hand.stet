@@ -1,0 +1,63 @@
+// How the learner sends: her speed, her record with each letter, and the rhythms that trip her up.
+import json { Json }
+import ./morse { Letter }
+import ./reading { Dot }
+import ./sending { Attempt, Review, Rhythm }
+import ./troubles { Trouble }
+
+const speeds_kept = 30
+
+// Ten words a minute, which is a likely speed for a beginner.
+const first_guess: Dot = 120
+
+pub data Tally is Json { clean: Int = 0, mistimed: Int = 0, wrong: Int = 0 }
+
+pub data Hand is Json {
+  rhythms: List<Trouble<Rhythm>> = [],
+  tallies: Map<Letter, Tally> = Map(),
+  dots: List<Dot> = [],  // Her dot in each of her last sendings, oldest first.
+  sendings: Int = 0,
+  clean_sendings: Int = 0,
+}
+
+pub fn Hand.tally(self, letter: Letter) -> Tally { @tallies.get(letter) else Tally {} }
+
+// The middle one of her last five.
+pub fn Hand.usual_dot(self) -> Dot {
+  if @dots.is_empty() { return first_guess }
+  latest = @dots[max(@dots.size - 5, 0)..].sorted()
+  latest[latest.size / 2]
+}
+
+pub fn Hand.record(edit self, review: Review) {
+  @sendings += 1
+  if review.is_clean() { @clean_sendings += 1 }
+  if review.has_speed() { @dots.push(review.dot) }
+  if @dots.size > speeds_kept { _ = @dots.remove(0) }
+
+  failed = review.faults().map(fault => fault.rhythm)
+  @rhythms = troubles.after(@rhythms, failed, rhythms_tried(review.attempts))
+  for attempt in review.attempts {
+    edit tally = @tallies.get_or_insert(attempt.letter, Tally {})
+    match attempt.verdict {
+      :clean => tally.clean += 1
+      :mistimed => tally.mistimed += 1
+      :wrong => tally.wrong += 1
+    }
+  }
+}
+
+// A wrong letter says nothing about her rhythm, for better or worse.
+fn rhythms_tried(attempts: [Attempt]) -> List<Rhythm> {
+  var tried = List<Rhythm>()
+  for i, attempt in attempts {
+    if attempt.verdict == :wrong { continue }
+    letter = attempt.letter
+    tried.extend([:split(letter), :long_dot(letter), :short_dash(letter)])
+    if i > 0 and attempts[i - 1].verdict != :wrong {
+      tried.push(:fused(attempts[i - 1].letter, letter))
+    }
+  }
+
+  tried
+}

@@ -1,0 +1,34 @@
+import ./helpers { letters, tapped }
+
+fn after_sending(sendings: [(Str, Str)]) -> Hand {
+  var hand = Hand {}
+  for (meant, sketch) in sendings { hand.record(sending.review(letters(meant), tapped(sketch))) }
+  hand
+}
+
+const fused = ("KM", "-.---")
+
+test "each letter is tallied by how it went" {
+  hand = after_sending([fused, ("KM", "-.- --"), ("KM", "-.- -")])
+  expect hand.tally(:k) == Tally { clean: 3 }
+  expect hand.tally(:m) == Tally { clean: 1, mistimed: 1, wrong: 1 }
+  expect (hand.sendings, hand.clean_sendings) == (3, 1)
+}
+
+test "a fused pair passes only when those letters are sent apart, in that order" {
+  hand = after_sending([fused, ("MK", "-- -.-"), ("KM", "-.- -"), ("KM", "-.- --")])
+  expect hand.rhythms == [Trouble { what: Rhythm.fused(:k, :m), passes_left: 2 }]
+}
+
+test "her usual speed follows her latest sendings, and ignores one odd one" {
+  var hand = Hand {}
+  for dot in List.filled(40, 200) + [90, 100, 110, 100, 300] {
+    hand.record(sending.review([:k], tapped("-.-", dot: dot)))
+  }
+
+  expect hand.usual_dot() == 100 and hand.dots.size == 30
+}
+
+test "a sending with no letter in it has no speed" {
+  expect after_sending([("KM", ".")]).dots.is_empty()
+}
