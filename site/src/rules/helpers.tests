@@ -1,5 +1,7 @@
 import random
 import ./morse { Group, Letter }
+import ./copying { Hearing }
+import ./progress { Progress }
 import ./timing { Tone }
 
 pub fn letters(text: Str) -> List<Letter> {
@@ -39,3 +41,13 @@ pub fn wobbled(tones: [Tone], seed: u32) -> List<Tone> {
 }
 
 pub fn sketch_of(sent: [Letter]) -> Text { sent.map(letter => "{letter.code}").join(" ") }
+
+// A learner who has copied perfectly until she had this many letters, and heard the newest once.
+pub fn learner(letter_count: Int) -> Progress {
+  var learned = Progress()
+  while learned.ear.scores.size < letter_count or not learned.ear.unheard().is_empty() {
+    learned.record_copy(learned.ear.known().map(it => Hearing { played: it, typed: it }))
+  }
+
+  learned
+}

@@ -33,3 +33,8 @@ pub fn after<T: Equal + Copy + Owned>(
 
   left
 }
+
+// A long list is worked through a few at a time, starting with the latest failures.
+pub fn pressing<T: Copy + Owned>(troubles: [Trouble<T>]) -> List<Trouble<T>> {
+  troubles[..min(troubles.size, 3)]
+}

@@ -1,0 +1,48 @@
+// Helpers for page tests, which listen to the page and work it as a learner would.
+import json
+import test_tabs { BrowserTab, open_blank_tab }
+import ./rules/morse { Letter }
+import ./rules/progress { Progress }
+import ./rules/timing { Tone }
+import ./speaker { Speaker, Voice }
+
+pub data FakeSpeaker {}
+
+pub FakeSpeaker is Speaker {
+  fn play(self, _tones: [Tone], _voice: Voice) {}
+  fn hold(self, _voice: Voice) {}
+  fn hush(self) {}
+}
+
+pub fn last_tones() -> List<Tone> { Speaker.play.calls[Speaker.play.calls.size - 1].args.tones }
+
+// Copies what the page played last. It accepts only dots of 60 ms and dashes of 180 ms.
+pub fn heard() -> Text {
+  var codes = ""
+  for tone in last_tones() {
+    if tone.gap > 60 { codes += " " }
+    codes += match tone.length {
+      60 => "."
+      180 => "-"
+      else => "!"
+    }
+  }
+
+  morse.spell(
+    codes.split(' ')
+      .list()
+      .map(code => Letter.all.first_where(it => it.code == code) else panic("not Morse"))
+  )
+}
+
+pub fn open_as(learned: Progress) -> BrowserTab {
+  tab = open_blank_tab()
+  tab.store(:local, "progress", json.encode(learned))
+  tab.visit("/")
+  tab
+}
+
+pub fn answer(tab: BrowserTab, text: Str) {
+  tab.type("Your copy", text)
+  tab.press("enter")
+}

@@ -1,0 +1,49 @@
+import ./copying
+import ./helpers { learner, letters, tapped }
+
+fn spelled(learned: Progress, seed: Int) -> Text {
+  var rng = random.new(seed)
+  next(learned, edit rng).groups.map(group => morse.spell(group)).join(" ")
+}
+
+test "the first group has both first letters" (seed: u32) {
+  text = spelled(Progress(), seed)
+  expect text.size == 4 and text.has('K') and text.has('M')
+}
+
+test "drills grow with her letters, and use no others" (seed: u32) {
+  (count, sizes) = each((4, "4"), (5, "5"), (7, "5"), (8, "33"))
+  text = spelled(learner(count), seed)
+  expect text.split(' ').list().map(word => "{word.size}").join("") == sizes
+  expect text.bytes.all(byte => " KMURESNA"[..count + 1].has(byte))
+}
+
+test "a confused pair and a fused pair take turns, side by side" (seed: u32) {
+  var learned = learner(9)
+  learned.record_copy(copying.mark(letters("U"), "S"))
+  learned.record_sending(sending.review(letters("RN"), tapped(".-.-.")))
+
+  var texts = ""
+  for _ in 0..2 {
+    texts += spelled(learned, seed) + " "
+    learned.record_copy(copying.mark(letters("K"), "K"))
+  }
+
+  expect texts.contains("RN") and (texts.contains("US") or texts.contains("SU"))
+}
+
+test "a pair comes in both orders, so that it has to be heard" {
+  var learned = learner(30)
+  learned.record_copy(copying.mark(letters("U"), "S"))
+  texts = List.filled_by(100, seed => spelled(learned, seed))
+  expect texts.count(text => text.contains("US")) > 30
+  expect texts.count(text => text.contains("SU")) > 30
+}
+
+test "the weak letter comes up most, and no letter is left out" {
+  learned = learner(9)
+  text = List.filled_by(100, seed => spelled(learned, seed)).join("")
+  for letter in "KMURESNA".bytes {
+    expect 0 < text.bytes.count(it => it == letter) < text.bytes.count(it => it == 'P') / 2
+  }
+}

@@ -1,0 +1,18 @@
+// What the browser keeps between visits.
+import json { Json }
+import storage
+import ./rules/copying { Hearing }
+import ./rules/progress { Progress }
+import ./rules/timing { Speed }
+import ./speaker { Voice }
+
+pub data Settings is Json { speed: Speed = 8, voice: Voice = Voice {} }
+
+live progress_slot = storage.slot("progress", Progress())
+live settings_slot = storage.slot("settings", Settings {})
+
+pub live learned = @progress_slot.value
+pub live ear = @learned.ear
+pub live settings = @settings_slot.value
+
+pub fn record_copy(hearings: [Hearing]) { @progress_slot.change(it => it.record_copy(hearings)) }

@@ -1,0 +1,31 @@
+// What the page is playing. It plays one thing at a time.
+import ./rules/morse { Group }
+import ./rules/timing { Tone }
+import ./saved
+import ./speaker { Speaker }
+
+// The letters that are being played, and how many of them have begun.
+pub var playing: List<Group> = []
+pub var letters_begun = 0
+
+pub fn play(groups: [Group]) {
+  tones = timing.tones(groups, saved.settings.speed)
+  Speaker.play(tones, saved.settings.voice)
+  @playing = groups
+  follow(tones)
+}
+
+// The audio keeps its own time. This only keeps the lamps in step with it.
+action follow(tones: List<Tone>) {
+  restart if running
+
+  @letters_begun = 0
+  await sleep(Duration.from_ms(speaker.lead_in_ms))
+  for tone in tones {
+    await sleep(Duration.from_ms(tone.gap))
+    if tone.gap != timing.dot_ms { @letters_begun += 1 }
+    await sleep(Duration.from_ms(tone.length))
+  }
+
+  @playing = []
+}

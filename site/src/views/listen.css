@@ -1,0 +1,40 @@
+form { display: grid; justify-items: center; gap: 0.8rem; max-width: none; text-align: center }
+.answer { display: flex; gap: 0.6rem; width: min(100%, 26rem) }
+.answer button { height: auto }
+
+input {
+  flex: 1;
+  width: 0;
+  height: 3.6rem;
+  background: var(--well);
+  font: 700 2rem var(--font-letters);
+  letter-spacing: 0.25em;
+  text-align: center;
+  text-transform: uppercase;
+}
+
+.lamps { display: flex; gap: 0.8rem }
+.lamps i { width: 1rem; height: 1rem; border: 1px solid var(--input); border-radius: 50% }
+.lamps .lit { border-color: var(--tint); background: var(--tint); box-shadow: 0 0 14px var(--tint) }
+.new-group { margin-inline-start: min(1.5rem, 3vw) }
+
+.hearings { display: flex; justify-content: center; gap: min(0.6rem, 1vw); padding: 0 }
+
+.hearings li {
+  display: grid;
+  flex: 0 1 6rem;
+  justify-items: center;
+  gap: 0.6rem;
+  min-width: 0;
+  margin-block: 0;
+  padding-block: 1rem 0.75rem;
+  border: 1px solid var(--border);
+  border-radius: 0.75rem;
+  background: var(--well);
+  font-size: min(1rem, 2.3vw);
+}
+
+.hearings b { font: 700 min(2.75rem, 9vw)/1 var(--font-letters) }
+.hearings small { color: var(--success); font-size: 0.8rem }
+.hearings .missed { border-color: var(--destructive); background: var(--destructive-soft) }
+.hearings .missed small { color: var(--destructive) }

@@ -1,0 +1,114 @@
+// The ear's half of a round: the form for her copy, and then how it was marked.
+import icons { Icon }
+import ../round
+import ../rules/copying { Hearing, Slip }
+import ../rules/drill { Drill }
+import ../rules/morse { Letter }
+import ../sound
+import ./parts { Code, KeyHint, PlayButton }
+
+pub view CopyForm(drill: Drill) {
+  var answer = ""
+  var slip: Slip? = none
+
+  fn replay() {
+    sound.play(drill.groups)
+    Window.focus("copy")
+  }
+
+  fn submit() {
+    @slip = round.check(@answer)
+    if @slip == :blank { replay() }
+  }
+
+  <section class="panel ear" aria-label="Ear">
+    <header>
+      <h2><Icon name={icons.ear}/>"Type what you hear"</h2>
+      <button class="small" on.click={replay()}><Icon name={icons.volume_2}/>"Play again"</button>
+    </header>
+    <form on.submit={submit()}>
+      <Lamps drill={drill}/>
+      <div class="answer">
+        <input
+          id="copy"
+          aria-label="Your copy"
+          aria-describedby="copy-hint"
+          autocomplete="off"
+          autocorrect="off"
+          autocapitalize="characters"
+          spellcheck="false"
+          autofocus
+          value={edit @answer}
+          on.input={@slip = none}
+        />
+        <button class="primary">"Check"<KeyHint name="Enter"/></button>
+      </div>
+      <p id="copy-hint" role="status" class={if @slip is none { "muted" } else { "warning" }}>
+        {hint(@slip, drill.letters().size)}
+      </p>
+    </form>
+  </section>
+}
+
+fn hint(slip: Slip?, count: Int) -> Text {
+  match slip {
+    none => "There are {count} letters. Type ? for one that you miss."
+    some(:blank) => "Here it is again. If you can't make out any of it, type ?."
+    some(:too_long) => "Only {count} letters were played."
+    some(:stray(character)) => "“{character}” isn't a letter or a digit."
+  }
+}
+
+// There's a lamp for each letter. They don't flash its rhythm, or she'd learn to copy by eye.
+view Lamps(drill: Drill) {
+  live lit = if sound.playing == drill.groups { sound.letters_begun } else { 0 }
+
+  <div class="lamps" aria-hidden="true">
+    for i in 0..drill.letters().size {
+      <i class.lit={i < @lit} class.new-group={drill.starts_later_group(i)}></i>
+    }
+  </div>
+}
+
+pub view CopyResult(drill: Drill, hearings: List<Hearing>) {
+  <section class="panel ear" aria-label="Ear">
+    <header>
+      <h2 id="copy-verdict">
+        <Icon name={icons.ear}/>"You copied {copying.count_right(hearings)} of {hearings.size}"
+      </h2>
+      <div class="row">
+        for i, (played, typed) in mix_ups(hearings) key i {
+          <PlayButton groups={[[played, typed]]}>"{played.symbol}, then {typed.symbol}"</PlayButton>
+        }
+        <PlayButton groups={drill.groups}>"Play again"</PlayButton>
+      </div>
+    </header>
+    <ol class="hearings">
+      for i, hearing in hearings key i {
+        <li class.missed={not hearing.is_right()} class.new-group={drill.starts_later_group(i)}>
+          <b>{hearing.played.symbol}</b>
+          <Code letter={hearing.played}/>
+          <small>{remark(hearing)}</small>
+        </li>
+      }
+    </ol>
+  </section>
+}
+
+fn remark(hearing: Hearing) -> Text {
+  typed = hearing.typed else return "missed"
+  if hearing.is_right() { "right" } else { "not {typed.symbol}" }
+}
+
+// Each two letters that she mixed up, once.
+fn mix_ups(hearings: [Hearing]) -> List<(Letter, Letter)> {
+  var found = List<(Letter, Letter)>()
+  for hearing in hearings {
+    (played, typed) = (hearing.played, hearing.typed else continue)
+    if played != typed and not found.has((played, typed)) and not found.has((typed, played)) {
+      found.push((played, typed))
+    }
+  }
+
+  found
+}

@@ -1,0 +1,52 @@
+import test_tabs { css, open_tab, wait }
+import ../operator { FakeSpeaker, answer, heard }
+import ../speaker { Speaker }
+
+with test_tabs, Speaker = FakeSpeaker {}
+
+test "she meets K and M, and copies a group of them" {
+  tab = open_tab("/")
+  tab.click("Play K")
+  expect heard() == "K"
+  tab.click("Start listening")
+  expect tab.is_focused("Your copy")
+  group = heard()
+  answer(tab, group.lower_ascii())
+  expect tab.is_visible("You copied 4 of 4")
+  expect tab.texts(css(".hearings b")).join("") == group
+}
+
+test "a mistake is shown, and the two letters can be compared" {
+  tab = open_tab("/")
+  tab.click("Start listening")
+  group = heard()
+  answer(tab, "R?" + group[2..])
+  expect tab.is_visible("You copied 2 of 4")
+  expect tab.texts(css(".hearings small")) == ["not R", "missed", "right", "right"]
+  tab.click("{group[..1]}, then R")
+  expect heard() == "{group[..1]}R"
+}
+
+test "a blank answer plays the group again, and a slip of the keyboard can be mended" {
+  tab = open_tab("/")
+  tab.click("Start listening")
+  group = heard()
+  tab.press("enter")
+  expect Speaker.play.calls.size == 2 and heard() == group
+  answer(tab, "KMKMK")
+  expect tab.is_visible("Only 4 letters were played.")
+  answer(tab, "K,")
+  expect tab.is_visible("“,” isn't a letter or a digit.")
+  answer(tab, group)
+  expect tab.is_visible("You copied 4 of 4")
+}
+
+test "a lamp lights as each letter begins, and a replay starts them over" {
+  tab = open_tab("/")
+  tab.click("Start listening")
+  wait(2s)
+  expect tab.count(css(".lamps .lit")) == 2
+  tab.click("Play again")
+  wait(400ms)
+  expect tab.count(css(".lamps .lit")) == 1 and tab.is_focused("Your copy")
+}
