@@ -1,6 +1,7 @@
 // Helpers for page tests, which listen to the page and work it as a learner would.
 import json
-import test_tabs { BrowserTab, open_blank_tab }
+import test_tabs { BrowserTab, open_blank_tab, wait }
+import ./rules/helpers
 import ./rules/morse { Letter }
 import ./rules/progress { Progress }
 import ./rules/timing { Tone }
@@ -45,4 +46,24 @@ pub fn open_as(learned: Progress) -> BrowserTab {
 pub fn answer(tab: BrowserTab, text: Str) {
   tab.type("Your copy", text)
   tab.press("enter")
+}
+
+// Starts a round and copies its group right, which it returns.
+pub fn copy_first(tab: BrowserTab) -> Text {
+  tab.click("Start listening")
+  group = heard()
+  answer(tab, group)
+  group
+}
+
+// The letters as perfect tones, with a dot of 100 ms.
+pub fn perfect(text: Str) -> List<Tone> { helpers.tapped(helpers.sketch_of(helpers.letters(text))) }
+
+pub fn send(tab: BrowserTab, tones: [Tone]) {
+  for tone in tones {
+    wait(Duration.from_ms(tone.gap))
+    tab.key_down("space")
+    wait(Duration.from_ms(tone.length))
+    tab.key_up("space")
+  }
 }

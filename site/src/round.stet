@@ -1,13 +1,25 @@
 // One round of practice: she hears a drill, types it, and sends it back.
 import random
+import ./keying
 import ./rules/copying { Hearing, Slip }
 import ./rules/drill { Drill }
+import ./rules/morse
+import ./rules/sending { Review }
+import ./rules/timing { Tone }
 import ./saved
 import ./sound
+
+// No drill needs more than 30 tones.
+const most_tones = 40
 
 pub type Stage = resting | copying(Drill) | copied(Drill, List<Hearing>)
 
 pub var stage = Stage.resting
+
+// The tones of the try that she's in the middle of, and the review of the one that she has
+// finished.
+pub var tapped: List<Tone> = []
+pub var review: Review? = none
 
 var rng = random.new(Random.below(1 << 48))
 
@@ -28,5 +40,40 @@ pub fn check(answer: Str) -> Slip? {
 
 // She meets a new letter by itself, before it turns up in a drill.
 pub fn move_on() {
+  @tapped = []
+  @review = none
   if saved.ear.unheard().is_empty() { begin() } else { @stage = :resting }
+}
+
+// A tone that follows a review starts another try.
+pub fn add_tone(tone: Tone) {
+  @review = none
+  @tapped.push(tone)
+  if @tapped.size == most_tones { finish_sending() }
+}
+
+pub fn clear_sending() { @tapped = [] }
+
+pub fn finish_sending() {
+  :copied(current, _) = @stage else return
+  if @tapped.is_empty() { return }
+  found = sending.review(current.letters(), @tapped)
+  saved.record_sending(found)
+  @review = found
+  @tapped = []
+}
+
+// Until she has sent enough strokes, she may think for as long as she likes.
+task finish_after_silence {
+  run while keying.held is none
+  restart on @tapped
+
+  :copied(current, _) = @stage else return
+  meant = current.letters()
+  if @tapped.size < morse.count_marks(meant) { return }
+
+  // After an extra stroke early on, the count is reached before the last letter is over.
+  so_far = sending.review(meant, @tapped)
+  await sleep(if so_far.attempts.last()?.verdict == :wrong { 4s } else { 1.2s })
+  finish_sending()
 }

@@ -3,6 +3,7 @@ import json { Json }
 import storage
 import ./rules/copying { Hearing }
 import ./rules/progress { Progress }
+import ./rules/sending { Review }
 import ./rules/timing { Speed }
 import ./speaker { Voice }
 
@@ -13,6 +14,9 @@ live settings_slot = storage.slot("settings", Settings {})
 
 pub live learned = @progress_slot.value
 pub live ear = @learned.ear
+pub live hand = @learned.hand
 pub live settings = @settings_slot.value
 
 pub fn record_copy(hearings: [Hearing]) { @progress_slot.change(it => it.record_copy(hearings)) }
+
+pub fn record_sending(review: Review) { @progress_slot.change(it => it.record_sending(review)) }

@@ -29,3 +29,14 @@ action follow(tones: List<Tone>) {
 
   @playing = []
 }
+
+// Sounds the key's own tone, until `hush`.
+pub fn hold() {
+  @playing = []
+  Speaker.hold(saved.settings.voice)
+}
+
+pub fn hush() {
+  @playing = []
+  Speaker.hush()
+}

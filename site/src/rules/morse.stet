@@ -71,3 +71,5 @@ pub fn letter_typed(character: Char) -> Letter? {
 }
 
 pub fn spell(letters: [Letter]) -> Text { letters.map(letter => "{letter.symbol}").join("") }
+
+pub fn count_marks(letters: [Letter]) -> Int { letters.sum(letter => letter.code.size) }

@@ -1,4 +1,5 @@
 // Lays tones out along a paper tape. Distances are in dots, so tapes at any speed can be compared.
+import ./morse { Letter }
 import ./reading { Dot, Run }
 import ./timing { Tone }
 
@@ -34,6 +35,11 @@ pub fn lay_out(tones: [Tone], dot: Dot) -> Strip {
   var strip = Strip {}
   for run in reading.runs(tones, dot) { strip.add(run, dot) }
   strip
+}
+
+// The letters as a perfect hand would send them.
+pub fn model(letters: List<Letter>) -> Strip {
+  lay_out(timing.tones([letters], timing.fastest), timing.dot_ms)
 }
 
 fn in_dots(ms: Int, dot: Dot) -> F64 { min(F64(ms) / F64(dot), longest_dots) }

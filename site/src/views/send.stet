@@ -1,0 +1,67 @@
+// The hand's half of a round: the key, and the tape of what she sends.
+import icons { Icon }
+import ../keying
+import ../round
+import ../rules/morse { Letter }
+import ../rules/sending
+import ../rules/strip
+import ../saved
+import ./parts { KeyHint }
+import ./straight_key { StraightKey }
+import ./tape { Tape }
+
+pub view SendLater() {
+  <section class="panel hand later" aria-label="Hand">
+    <h2><Icon name={icons.hand}/>"Then send it back"</h2>
+    <p class="muted">"Once your copy is checked, the space bar becomes your Morse key."</p>
+  </section>
+}
+
+pub view SendPanel(meant: List<Letter>) {
+  <section class="panel hand" aria-label="Hand">
+    <Sending meant={meant}/>
+    <div class="controls">
+      <StraightKey takes_focus={true}/>
+      <div class="beside">
+        <p class="muted">
+          "Tap for a dot, and hold three times as long for a dash. Keep each letter tight, and "
+          "leave a clear pause before the next."
+        </p>
+        <div class="row"><Buttons/></div>
+      </div>
+    </div>
+  </section>
+}
+
+view Buttons() {
+  if not round.tapped.is_empty() {
+    <button on.click={round.clear_sending()}>"Start over"<KeyHint name="Esc"/></button>
+    <button class="primary" on.click={round.finish_sending()}>"Done"<KeyHint name="Enter"/></button>
+  } else if round.review is none {
+    <button on.click={round.move_on()}>"Skip sending"<KeyHint name="Enter"/></button>
+  } else {
+    <button class="primary" on.click={round.move_on()}>"Next group"<KeyHint name="Enter"/></button>
+  }
+}
+
+view Sending(meant: List<Letter>) {
+  live dot = if round.tapped.is_empty() {
+    saved.hand.usual_dot()
+  } else {
+    sending.rough_dot(meant, round.tapped)
+  }
+
+  live inked = strip.lay_out(keying.with_held(round.tapped), @dot)
+
+  // There's room to spare, so that the ink seldom has to shift while she's sending.
+  live room = 1.4 * strip.model(meant).length()
+
+  <header>
+    <h2><Icon name={icons.hand}/>"Now send it back"</h2>
+    <span class="muted strokes">"{round.tapped.size} of {morse.count_marks(meant)} strokes"</span>
+  </header>
+  <div class="tapes">
+    <Tape name="Model" strip={strip.model(meant)} dots_across={max(@room, @inked.length())}/>
+    <Tape name="You" strip={@inked} dots_across={max(@room, @inked.length())}/>
+  </div>
+}

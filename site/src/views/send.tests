@@ -1,0 +1,87 @@
+import test_tabs { BrowserTab, css, open_tab, wait }
+import ../operator { FakeSpeaker, copy_first, perfect, send }
+import ../speaker { Speaker }
+
+with test_tabs, Speaker = FakeSpeaker {}
+
+fn on_tape(tab: BrowserTab) -> Text { tab.name_of(css(".tape:last-child svg")).trim() }
+
+test "her tapping is decoded as she goes, and a pause ends it" {
+  tab = open_tab("/")
+  group = copy_first(tab)
+  tones = perfect(group)
+  send(tab, tones)
+  expect on_tape(tab).replace(" ", "") == "You:{group}"
+  expect tab.texts(css(".strokes")) == ["{tones.size} of {tones.size} strokes"]
+  expect Speaker.hold.calls.size == tones.size and Speaker.hush.calls.size == tones.size
+  wait(1300ms)
+  tab.click("Next group")
+  expect tab.is_focused("Your copy") and tab.value("Your copy") == ""
+}
+
+test "an unfinished try waits for her, and Escape starts it over" {
+  tab = open_tab("/")
+  _ = copy_first(tab)
+  send(tab, perfect("K"))
+  wait(1m)
+  expect on_tape(tab) == "You: K" and tab.is_visible("Done")
+  tab.press("escape")
+  expect on_tape(tab) == "You:"
+  tab.press("enter")
+  expect tab.is_focused("Your copy")
+}
+
+test "a held key's repeats make one tone, and a held Enter doesn't skip the sending" {
+  tab = open_tab("/")
+  tab.click("Start listening")
+  tab.type("Your copy", "K")
+  tab.key_down("enter")
+  tab.key_repeat("enter")
+  tab.key_up("enter")
+  tab.key_down("space")
+  wait(100ms)
+  expect on_tape(tab) == "You: E"
+  tab.key_repeat("space")
+  wait(200ms)
+  expect on_tape(tab) == "You: T"
+  tab.key_up("space")
+  expect on_tape(tab) == "You: T"
+}
+
+test "leaving the page or moving on with the key down silences it" {
+  tab = open_tab("/")
+  _ = copy_first(tab)
+  tab.key_down("space")
+  tab.hide()
+  expect Speaker.hush.calls.size == 1
+  tab.show()
+  tab.key_up("space")
+  expect on_tape(tab) == "You:"
+
+  tab.key_down("space")
+  tab.click("Skip sending")
+  expect Speaker.hush.calls.size == 2
+}
+
+test "the space bar works the key even after she has clicked a button" {
+  tab = open_tab("/")
+  _ = copy_first(tab)
+  tab.click("Play again")
+  send(tab, perfect("K"))
+  expect on_tape(tab) == "You: K" and Speaker.play.calls.size == 2
+  tab.press("enter")
+  expect tab.is_visible("Next group")
+}
+
+test "a finger works the key, unless its touch is interrupted" {
+  tab = open_tab("/")
+  _ = copy_first(tab)
+  tab.finger_down("Morse key", 50.0, 50.0)
+  tab.cancel_touch()
+  expect on_tape(tab) == "You:"
+  tab.finger_down("Morse key", 50.0, 50.0)
+  wait(300ms)
+  tab.finger_move("Morse key", 400.0, 50.0)
+  tab.finger_up()
+  expect on_tape(tab) == "You: T" and Speaker.hush.calls.size == 2
+}
