@@ -6,6 +6,7 @@
 :root {
   --ear: #f5b041;
   --hand: #5fd4c4;
+  --fault: #cf3a26;
   --panel: #182029;
   --well: #0f151c;
   --font-size: 15px;
@@ -39,7 +40,7 @@ html, body { background: #0c1117 }
 
 h1, h2 { display: flex; align-items: center; gap: 0.55rem; font-family: var(--font-heading) }
 h1 { font-size: 1.6rem }
-h2 { font-size: 1.25rem }
+h2 { margin: 0; font-size: 1.25rem }
 h1 em, h2 > svg { color: var(--tint) }
 
 .panel {

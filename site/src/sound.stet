@@ -15,6 +15,16 @@ pub fn play(groups: [Group]) {
   follow(tones)
 }
 
+// Plays her own sending, without the wait before it, and with any long think cut short.
+pub fn play_back(take tones: List<Tone>) {
+  for i, edit tone in tones {
+    tone.gap = if i == 0 { 0 } else { min(tone.gap, 2000) }
+  }
+
+  @playing = []
+  Speaker.play(tones, saved.settings.voice)
+}
+
 // The audio keeps its own time. This only keeps the lamps in step with it.
 action follow(tones: List<Tone>) {
   restart if running

@@ -35,8 +35,7 @@ pub fn Hand.record(edit self, review: Review) {
   if review.has_speed() { @dots.push(review.dot) }
   if @dots.size > speeds_kept { _ = @dots.remove(0) }
 
-  failed = review.faults().map(fault => fault.rhythm)
-  @rhythms = troubles.after(@rhythms, failed, rhythms_tried(review.attempts))
+  @rhythms = troubles.after(@rhythms, review.faulty_rhythms(), rhythms_tried(review.attempts))
   for attempt in review.attempts {
     edit tally = @tallies.get_or_insert(attempt.letter, Tally {})
     match attempt.verdict {

@@ -28,6 +28,16 @@ pub data Review { tones: List<Tone>, dot: Dot, attempts: List<Attempt> }
 
 pub fn Review.faults(self) -> List<Fault> { @attempts.flat_map(attempt => attempt.faults) }
 
+// Each is listed once, in the order that they first went wrong.
+pub fn Review.faulty_rhythms(self) -> List<Rhythm> {
+  var rhythms = List<Rhythm>()
+  for fault in @faults() {
+    if not rhythms.has(fault.rhythm) { rhythms.push(fault.rhythm) }
+  }
+
+  rhythms
+}
+
 pub fn Review.is_clean(self) -> Bool { @attempts.all(attempt => attempt.verdict == :clean) }
 
 pub fn Review.wrong(self) -> List<Attempt> {

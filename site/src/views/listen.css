@@ -18,6 +18,7 @@ input {
 .lamps .lit { border-color: var(--tint); background: var(--tint); box-shadow: 0 0 14px var(--tint) }
 .new-group { margin-inline-start: min(1.5rem, 3vw) }
 
+.purpose { margin-block: -0.3rem; font-size: 0.85rem; text-align: center }
 .hearings { display: flex; justify-content: center; gap: min(0.6rem, 1vw); padding: 0 }
 
 .hearings li {

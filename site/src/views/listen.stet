@@ -6,6 +6,7 @@ import ../rules/drill { Drill }
 import ../rules/morse { Letter }
 import ../sound
 import ./parts { Code, KeyHint, PlayButton }
+import ./wording
 
 pub view CopyForm(drill: Drill) {
   var answer = ""
@@ -92,6 +93,8 @@ pub view CopyResult(drill: Drill, hearings: List<Hearing>) {
         </li>
       }
     </ol>
+    // This would give the letters away if it showed any sooner.
+    if wording.purpose(drill.focus) is some(purpose) { <p class="purpose muted">{purpose}</p> }
   </section>
 }
 

@@ -6,6 +6,8 @@ import ../rules/morse { Letter }
 import ../rules/sending
 import ../rules/strip
 import ../saved
+import ../sound
+import ./findings { Findings, MarkedTapes }
 import ./parts { KeyHint }
 import ./straight_key { StraightKey }
 import ./tape { Tape }
@@ -18,15 +20,26 @@ pub view SendLater() {
 }
 
 pub view SendPanel(meant: List<Letter>) {
+  // The review gives way as soon as the key goes down for another try.
+  live finished = if keying.held is none { round.review } else { none }
+
   <section class="panel hand" aria-label="Hand">
-    <Sending meant={meant}/>
+    if @finished is some(review) {
+      <MarkedTapes meant={meant} review={review}/>
+    } else {
+      <Sending meant={meant}/>
+    }
     <div class="controls">
       <StraightKey takes_focus={true}/>
       <div class="beside">
-        <p class="muted">
-          "Tap for a dot, and hold three times as long for a dash. Keep each letter tight, and "
-          "leave a clear pause before the next."
-        </p>
+        if @finished is some(review) {
+          <Findings review={review}/>
+        } else {
+          <p class="muted">
+            "Tap for a dot, and hold three times as long for a dash. Keep each letter tight, and "
+            "leave a clear pause before the next."
+          </p>
+        }
         <div class="row"><Buttons/></div>
       </div>
     </div>
@@ -37,10 +50,13 @@ view Buttons() {
   if not round.tapped.is_empty() {
     <button on.click={round.clear_sending()}>"Start over"<KeyHint name="Esc"/></button>
     <button class="primary" on.click={round.finish_sending()}>"Done"<KeyHint name="Enter"/></button>
-  } else if round.review is none {
-    <button on.click={round.move_on()}>"Skip sending"<KeyHint name="Enter"/></button>
-  } else {
+  } else if round.review is some(review) {
+    <button on.click={sound.play_back(review.tones)}>
+      <Icon name={icons.volume_2}/>"Hear yours"
+    </button>
     <button class="primary" on.click={round.move_on()}>"Next group"<KeyHint name="Enter"/></button>
+  } else {
+    <button on.click={round.move_on()}>"Skip sending"<KeyHint name="Enter"/></button>
   }
 }
 

@@ -19,6 +19,9 @@ svg { flex: 1; min-width: 0; height: 72px; overflow: visible; fill: currentColor
 text { text-anchor: middle }
 .symbol { font: 700 18px var(--font-letters) }
 .brace { opacity: 0.35 }
+.flag { fill: var(--fault) }
+.flag rect { fill-opacity: 0.45; stroke: var(--fault) }
+.flag text { fill: white; font-size: 12px; font-weight: 700 }
 
 @media (max-width: 40rem) {
   .tape { display: block; padding-inline: 0.6rem }

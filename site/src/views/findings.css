@@ -1,0 +1,19 @@
+h2 { overflow-wrap: anywhere }
+.speed { color: var(--muted-foreground) }
+.speed b { color: var(--hand) }
+.findings { display: grid; gap: 0.4rem; padding: 0 }
+.findings li { display: flex; gap: 0.55rem; margin: 0 }
+
+.bullet {
+  flex: none;
+  width: 20px;
+  height: 20px;
+  margin-top: 1px;
+  border-radius: 50%;
+  background: var(--fault);
+  color: white;
+  font: 700 12px/20px var(--font-sans);
+  text-align: center;
+}
+
+.wrong { background: #55616f }

@@ -1,0 +1,73 @@
+// The review of a finished sending: where each fault is on the tape, and what it was.
+import icons { Icon }
+import ../rules/morse { Letter }
+import ../rules/reading
+import ../rules/sending { Attempt, Review, Rhythm }
+import ../rules/strip
+import ./tape { Flag, Tape }
+import ./wording
+
+pub view MarkedTapes(meant: List<Letter>, review: Review) {
+  live inked = strip.lay_out(review.tones, review.dot)
+  live dots_across = max(strip.model(meant).length(), @inked.length())
+  live flags = review.faults().map(fault => {
+    stroke = @inked.strokes[fault.at]
+    place = review.faulty_rhythms().find(fault.rhythm) else panic("every fault is listed")
+    Flag { number: place + 1, span: if fault.rhythm.is_in_gap() { stroke.gap } else { stroke.ink } }
+  })
+
+  <header role="status">
+    <h2 id="send-verdict">
+      <Icon name={icons.hand}/>
+      if review.is_clean() { "Sent cleanly" } else { "That read as {review.read_as()}" }
+    </h2>
+    <span class="speed">
+      <b>"{reading.words_a_minute(review.dot)} wpm"</b>
+      <span class="wide-only">", with a dot of {review.dot} ms"</span>
+    </span>
+  </header>
+  <div class="tapes">
+    <Tape name="Model" strip={strip.model(meant)} dots_across={@dots_across}/>
+    <Tape name="You" strip={@inked} dots_across={@dots_across} flags={@flags}/>
+  </div>
+}
+
+pub view Findings(review: Review) {
+  <ul class="findings">
+    for i, rhythm in review.faulty_rhythms() key i {
+      <li>
+        <span class="bullet">{i + 1}</span>
+        <p>
+          {wording.what_happened(rhythm)} <span class="muted">
+            " {measurements(review, rhythm)}"
+          </span>
+        </p>
+      </li>
+    }
+    for i, attempt in review.wrong() key i {
+      <li><span class="bullet wrong">"?"</span><p>{wrong_letter(review, attempt)}</p></li>
+    }
+    <li class="muted">
+      if review.is_clean() {
+        "Every dot, dash and gap was clear."
+      } else {
+        "Tap the key to try again. Your listening scores aren't touched."
+      }
+    </li>
+  </ul>
+}
+
+fn measurements(review: Review, rhythm: Rhythm) -> Text {
+  own = review.faults().filter(fault => fault.rhythm == rhythm)
+  lengths = own.map(fault => (F64(fault.ms) / F64(review.dot)).to_fixed(1))
+  ideal = if rhythm is :fused(_, _) | :short_dash(_) { 3 } else { 1 }
+  "It lasted {lengths.join(", then ")} dots. Aim for {ideal}."
+}
+
+fn wrong_letter(review: Review, attempt: Attempt) -> Text {
+  letter = attempt.letter
+  if attempt.tones.is_empty() { return "{letter.symbol} was left out." }
+  read_as = reading.text_of(reading.runs(attempt.tones, review.dot))
+  outcome = if read_as.has('?') { "had the wrong strokes" } else { "came out as {read_as}" }
+  "{letter.symbol} {outcome}. It goes {letter.spoken()}."
+}

@@ -1,0 +1,84 @@
+import test_tabs { BrowserTab, css, wait }
+import ../operator { FakeSpeaker, answer, copy_first, heard, last_tones, open_as, perfect, send }
+import ../rules/helpers { learner }
+import ../rules/progress { Progress }
+import ../rules/timing
+import ../speaker { Speaker }
+
+with test_tabs, Speaker = FakeSpeaker {}
+
+fn findings(tab: BrowserTab) -> List<Text> { tab.texts(css(".findings p")) }
+
+fn share(ms: Int, whole_ms: Int) -> Text { "{(100.0 * F64(ms) / F64(whole_ms)).to_fixed(2)}%" }
+
+test "a clean sending shows her speed, and can be played back" {
+  tab = open_as(Progress())
+  tones = perfect(copy_first(tab))
+  send(tab, tones)
+  wait(1300ms)
+  expect tab.is_visible("Sent cleanly") and findings(tab).is_empty()
+  expect tab.texts(css(".speed")) == ["12 wpm, with a dot of 100 ms"]
+  tab.click("Hear yours")
+  expect last_tones() == tones
+}
+
+test "a short gap is flagged where it was, and the next group has those two letters" {
+  tab = open_as(learner(7))
+  group = copy_first(tab)
+  var tones = perfect(group)
+  whole_ms = timing.total_ms(tones)
+  join = perfect(group[..2]).size
+  tones[join].gap = 130
+  send(tab, tones)
+  tab.press("enter")
+  (first, second) = (group[1..2], group[2..3])
+  expect findings(tab) == ["A short gap fused {first} and {second}. It lasted 1.3 dots. Aim for 3."]
+  expect tab.attribute(css(".flag rect"), "x") == share(timing.total_ms(tones[..join]), whole_ms)
+  expect tab.attribute(css(".flag rect"), "width") == share(130, whole_ms)
+
+  tab.press("enter")
+  expect heard().contains(group[1..3]) and tab.count(css(".purpose")) == 0
+  answer(tab, heard())
+  expect tab.texts(css(".purpose")) == ["Picked to practice the gap from {first} to {second}."]
+}
+
+test "a long dot is flagged where it was, and tapping again starts another try" {
+  tab = open_as(Progress())
+  group = copy_first(tab)
+  var tones = perfect(group)
+  dot = tones.find_where(tone => tone.length == 100) else panic("K has a dot")
+  tones[dot].length = 240
+  send(tab, tones)
+  tab.press("enter")
+  expect findings(tab) == ["A long dot in K became a dash. It lasted 2.4 dots. Aim for 1."]
+  (before, after) = group.cut('K')
+  expect tab.is_visible("That read as {before}O{after else ""}")
+  start_ms = timing.total_ms(tones[..dot]) + 100
+  expect tab.attribute(css(".flag rect"), "x") == share(start_ms, timing.total_ms(tones))
+
+  wait(3s)
+  send(tab, perfect(group))
+  wait(1300ms)
+  expect tab.is_visible("Sent cleanly")
+  tab.click("Hear yours")
+  expect last_tones() == perfect(group)
+}
+
+test "a wrong letter is named, and isn't flagged as timing" {
+  tab = open_as(Progress())
+  group = copy_first(tab)
+  send(tab, perfect(group[..3] + "H"))
+  wait(3s)
+  expect tab.is_visible("Now send it back")
+  wait(1100ms)
+  spoken = if group[3..] == "K" { "dah-di-dah" } else { "dah-dah" }
+  expect findings(tab) == ["{group[3..]} came out as H. It goes {spoken}."]
+  expect tab.count(css(".flag")) == 0
+}
+
+test "tapping that never stops is reviewed after forty tones" {
+  tab = open_as(learner(9))
+  _ = copy_first(tab)
+  send(tab, perfect("55555555"))
+  expect tab.is_visible("Next group")
+}
