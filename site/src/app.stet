@@ -1,11 +1,10 @@
 import icons { Icon }
 import page
+import widgets/tooltips
 import ./keying
 import ./round
 import ./speaker { Speaker, WebAudio }
-import ./views/listen { CopyForm, CopyResult }
-import ./views/send { SendLater, SendPanel }
-import ./views/welcome { Welcome }
+import ./views/practice { Practice }
 
 with Speaker = WebAudio {}
 
@@ -41,18 +40,7 @@ view Page() {
         <span>"Morse by " <em class="ear">"Ear"</em> " and " <em class="hand">"Hand"</em></span>
       </h1>
     </header>
-    <main class="halves">
-      match round.stage {
-        :resting => <Welcome/>
-        :copying(drill) => {
-          <CopyForm drill={drill}/>
-          <SendLater/>
-        }
-        :copied(drill, hearings) => {
-          <CopyResult drill={drill} hearings={hearings}/>
-          <SendPanel meant={drill.letters()}/>
-        }
-      }
-    </main>
+    <main><Practice/></main>
+    <tooltips.Tooltips/>
   </div>
 }

@@ -2,6 +2,7 @@
 import json { Json }
 
 pub const passes_to_clear = 3
+pub const most_at_once = 3
 
 pub type Passes = Int where 1 <= it <= passes_to_clear
 pub data Trouble<T> { what: T, passes_left: Passes }
@@ -36,5 +37,5 @@ pub fn after<T: Equal + Copy + Owned>(
 
 // A long list is worked through a few at a time, starting with the latest failures.
 pub fn pressing<T: Copy + Owned>(troubles: [Trouble<T>]) -> List<Trouble<T>> {
-  troubles[..min(troubles.size, 3)]
+  troubles[..min(troubles.size, most_at_once)]
 }

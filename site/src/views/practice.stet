@@ -1,0 +1,28 @@
+// The main screen, with the round on one side and her standing on the other.
+import ../round
+import ./listen { CopyForm, CopyResult }
+import ./send { SendLater, SendPanel }
+import ./standing { Letters, Troubles }
+import ./welcome { Welcome }
+
+pub view Practice() {
+  <div class="practice">
+    <div class="panels">
+      match round.stage {
+        :resting => <Welcome/>
+        :copying(drill) => {
+          <CopyForm drill={drill}/>
+          <SendLater/>
+        }
+        :copied(drill, hearings) => {
+          <CopyResult drill={drill} hearings={hearings}/>
+          <SendPanel meant={drill.letters()}/>
+        }
+      }
+    </div>
+    <aside class="panels">
+      <Letters/>
+      <Troubles/>
+    </aside>
+  </div>
+}

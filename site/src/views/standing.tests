@@ -1,0 +1,86 @@
+import test_tabs { css, open_tab }
+import ../operator { FakeSpeaker, answer, copy_first, heard, open_as, perfect, send }
+import ../rules/helpers { learner, letters, tapped }
+import ../rules/sending
+import ../speaker { Speaker }
+
+with test_tabs, Speaker = FakeSpeaker {}
+
+fn times(text: Str, symbol: u8) -> Int { text.bytes.count(byte => byte == symbol) }
+
+test "scores count her right copies, and last through a reload" {
+  tab = open_tab("/")
+  k = times(copy_first(tab), 'K')
+  tab.reload()
+  expect tab.is_visible("Welcome back") and tab.is_visible("Hear K: {k} of 10")
+  expect tab.texts(css("#outlook"))
+    == ["U arrives when every letter has 9 of its last 10 right. So far K has {k}, M has {4 - k}."]
+}
+
+test "U arrives with the group that makes both letters reliable, and is introduced first" {
+  tab = open_tab("/")
+  var copied = copy_first(tab)
+  while min(times(copied, 'K'), times(copied, 'M')) < 9 {
+    expect tab.is_visible("2 of 36")
+    tab.press("enter")
+    copied += heard()
+    answer(tab, heard())
+  }
+
+  expect tab.is_visible("3 of 36")
+  tab.press("enter")
+  expect tab.is_visible("Meet U")
+  tab.press("enter")
+  expect heard().has('U')
+}
+
+test "a confused pair is drilled side by side until three groups are right" {
+  tab = open_as(learner(7))
+  tab.click("Start listening")
+  group = heard()
+  (played, typed) = (group[..1], if group[..1] == "K" { "M" } else { "K" })
+  answer(tab, "{typed}{group[1..]}")
+  for left in ["3 clean groups", "2 clean groups", "1 clean group"] {
+    expect tab.texts(css("#pairs .name")) == ["K and {if played == "K" { "M" } else { played }}"]
+    expect tab.name_of(css("#pairs .passes")) == "{left} to go"
+    tab.press("enter")
+    expect heard().contains("{played}{typed}") or heard().contains("{typed}{played}")
+    answer(tab, heard())
+  }
+
+  expect tab.count(css(".trouble")) == 0
+}
+
+test "faulty sending is listed under timing, and leaves her listening as it was" {
+  tab = open_as(learner(4))
+  group = copy_first(tab)
+  before = tab.texts(css("aside .ear"))
+  var tones = perfect(group)
+  tones[perfect(group[..1]).size].gap = 100
+  for _ in 0..3 {
+    send(tab, tones)
+    tab.press("enter")
+  }
+
+  expect tab.texts(css("#rhythms .name")).map(name => name.upper_ascii())
+    == ["THE GAP FROM {group[..1]} TO {group[1..2]}"]
+  expect tab.texts(css("aside .ear")) == before
+}
+
+test "only three troubles show at once" {
+  var learned = learner(5)
+  learned.record_sending(sending.review(letters("KMURE"), tapped("-.---..-.-..")))
+  tab = open_as(learned)
+  expect tab.count(css(".trouble")) == 3 and tab.is_visible("1 more waiting")
+  tab.click(css(".trouble:first-of-type"))
+  expect heard() == "KM"
+}
+
+test "two tabs add to the same scores" {
+  (one, other) = (open_tab("/"), open_tab("/"))
+  one.click("Start listening")
+  first = heard()
+  second = copy_first(other)
+  answer(one, first)
+  expect other.is_visible("Hear K: {times(first + second, 'K')} of 10")
+}
