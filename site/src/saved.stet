@@ -5,7 +5,7 @@ import ./rules/copying { Hearing }
 import ./rules/progress { Progress }
 import ./rules/sending { Review }
 import ./rules/timing { Speed }
-import ./speaker { Voice }
+import ./speaker { Pitch, Voice, Volume }
 
 pub data Settings is Json { speed: Speed = 8, voice: Voice = Voice {} }
 
@@ -20,3 +20,9 @@ pub live settings = @settings_slot.value
 pub fn record_copy(hearings: [Hearing]) { @progress_slot.change(it => it.record_copy(hearings)) }
 
 pub fn record_sending(review: Review) { @progress_slot.change(it => it.record_sending(review)) }
+
+pub fn set_speed(speed: Speed) { @settings_slot.change(it => it.speed = speed) }
+
+pub fn set_pitch(pitch: Pitch) { @settings_slot.change(it => it.voice.pitch = pitch) }
+
+pub fn set_volume(volume: Volume) { @settings_slot.change(it => it.voice.volume = volume) }

@@ -1,5 +1,6 @@
 // The main screen, with the round on one side and her standing on the other.
 import ../round
+import ./dials { Dials }
 import ./listen { CopyForm, CopyResult }
 import ./send { SendLater, SendPanel }
 import ./standing { Letters, Troubles }
@@ -23,6 +24,7 @@ pub view Practice() {
     <aside class="panels">
       <Letters/>
       <Troubles/>
+      <Dials/>
     </aside>
   </div>
 }
