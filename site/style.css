@@ -65,6 +65,8 @@ h1 em, h2 > svg { color: var(--tint) }
 .sounding { box-shadow: 0 0 0 1px var(--tint), 0 0 24px -4px var(--tint) }
 .panels { display: grid; grid-template-columns: minmax(0, 1fr); align-content: start; gap: 1rem }
 .later { border-style: dashed; background: none }
+.speed { color: var(--muted-foreground) }
+.speed b { color: var(--hand) }
 .tapes { display: grid; grid-template-columns: minmax(0, 1fr); gap: 0.3rem }
 .controls { display: grid; grid-template-columns: 15rem 1fr; gap: 1rem 1.25rem }
 .beside { display: grid; align-content: space-between; gap: 0.75rem }

@@ -1,9 +1,13 @@
 import icons { Icon }
 import page
+import widgets/tabs
 import widgets/tooltips
 import ./keying
 import ./round
+import ./scratch
+import ./screens { Screen }
 import ./speaker { Speaker, WebAudio }
+import ./views/free_key { FreeKey }
 import ./views/practice { Practice }
 
 with Speaker = WebAudio {}
@@ -14,10 +18,11 @@ fn key_down(event: KeyEvent) {
   if event.key == "Enter" and event.repeat { return event.prevent_default() }
   if not keying.is_connected or event.ctrl or event.alt or event.meta { return }
 
+  is_practice = screens.current == :practice
   match event.key {
     " " => if not event.repeat { keying.press(:space_bar, event.time_stamp) }
-    "Escape" => round.clear_sending()
-    "Enter" if not page.exists("button:focus:not(#key)") => {
+    "Escape" => if is_practice { round.clear_sending() } else { scratch.clear() }
+    "Enter" if is_practice and not page.exists("button:focus:not(#key)") => {
       if round.tapped.is_empty() { round.move_on() } else { round.finish_sending() }
     }
     else => return
@@ -39,8 +44,24 @@ view Page() {
         <Icon name={icons.radio_tower}/>
         <span>"Morse by " <em class="ear">"Ear"</em> " and " <em class="hand">"Hand"</em></span>
       </h1>
+      <tabs.Tabs
+        id="screens"
+        aria-label="Screens"
+        items={Screen.all}
+        selected={screens.current}
+        on.select={screens.show(value)}
+      >
+        view label(screen) { {screen.title} }
+      </tabs.Tabs>
     </header>
-    <main><Practice/></main>
+    <main>
+      <tabs.Panel id="screens">
+        match screens.current {
+          :practice => <Practice/>
+          :free_key => <FreeKey/>
+        }
+      </tabs.Panel>
+    </main>
     <tooltips.Tooltips/>
   </div>
 }

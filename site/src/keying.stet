@@ -2,6 +2,8 @@
 import ./round
 import ./rules/keyer { Finger, Keyer }
 import ./rules/timing { Tone }
+import ./scratch
+import ./screens
 import ./sound
 
 var contacts = Keyer()
@@ -9,7 +11,10 @@ var contacts = Keyer()
 // The tone that's growing while the key is down.
 pub var held: Tone? = none
 
-pub live is_connected = round.stage is :copied(_, _)
+pub live is_connected = match screens.current {
+  :practice => round.stage is :copied(_, _)
+  :free_key => true
+}
 
 // Times come from the events themselves, since a busy page may run their handlers late.
 fn whole_ms(time_stamp: F64) -> Int { time_stamp.round().to_int() else panic("time is finite") }
@@ -25,7 +30,7 @@ pub fn release(finger: Finger, time_stamp: F64) {
   tone = @contacts.release(finger, whole_ms(time_stamp)) else return
   sound.hush()
   @held = none
-  round.add_tone(tone)
+  if screens.current == :practice { round.add_tone(tone) } else { scratch.add_tone(tone) }
 }
 
 pub fn abandon() {
@@ -57,7 +62,7 @@ task abandon_on_leaving {
 }
 
 task abandon_on_moving_on {
-  restart on @is_connected
+  restart on @is_connected, screens.current
 
   abandon()
 }

@@ -1,6 +1,4 @@
 h2 { overflow-wrap: anywhere }
-.speed { color: var(--muted-foreground) }
-.speed b { color: var(--hand) }
 .findings { display: grid; gap: 0.4rem; padding: 0 }
 .findings li { display: flex; gap: 0.55rem; margin: 0 }
 

@@ -8,8 +8,10 @@ import ../sound
 import ./parts { Code, KeyHint, PlayButton }
 import ./wording
 
+// This is outside the form, so that it lasts through a visit to another screen.
+var answer = ""
+
 pub view CopyForm(drill: Drill) {
-  var answer = ""
   var slip: Slip? = none
 
   fn replay() {
@@ -19,6 +21,7 @@ pub view CopyForm(drill: Drill) {
 
   fn submit() {
     @slip = round.check(@answer)
+    if @slip is none { @answer = "" }
     if @slip == :blank { replay() }
   }
 

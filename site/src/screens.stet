@@ -1,0 +1,15 @@
+// Which of the page's screens is showing.
+import ./sound
+
+pub table Screen | title: Str {
+  practice       | "Practice"
+  free_key       | "Free key"
+}
+
+pub var current = Screen.practice
+
+pub fn show(screen: Screen) {
+  if screen == @current { return }
+  sound.hush()
+  @current = screen
+}

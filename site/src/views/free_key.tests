@@ -1,0 +1,45 @@
+import test_tabs { css, open_tab, wait }
+import ../operator { FakeSpeaker, copy_first, perfect, send }
+import ../speaker { Speaker }
+
+with test_tabs, Speaker = FakeSpeaker {}
+
+test "the free key decodes words, lights the way to the last letter, and scores nothing" {
+  tab = open_tab("/")
+  tab.click("Free key")
+  send(tab, perfect("CQ"))
+  wait(1s)
+  send(tab, perfect("AL"))
+  expect tab.texts(css(".message")) == ["CQ AL"] and tab.texts(css(".speed")) == ["12 wpm"]
+  expect tab.name_of(css(".tape svg")) == "You: C Q A L"
+  expect tab.texts(css("g.lit")).sorted() == ["A", "E", "L", "R"]
+  expect tab.attribute(css(".reached circle"), "cx") == "28.125%"
+  expect tab.stored(:local, "progress") is none
+  tab.press("escape")
+  expect tab.count(css(".message")) == 0 and tab.count(css(".lit")) == 0
+}
+
+test "a half-typed copy waits for her return" {
+  tab = open_tab("/")
+  tab.click("Start listening")
+  tab.type("Your copy", "KM")
+  tab.click("Free key")
+  expect Speaker.hush.calls.size == 1
+  tab.click("Practice")
+  expect tab.value("Your copy") == "KM"
+}
+
+test "nothing that's done on one screen reaches the other" {
+  tab = open_tab("/")
+  _ = copy_first(tab)
+  send(tab, perfect("K"))
+  tab.key_down("space")
+  tab.click("Free key")
+  tab.key_up("space")
+  expect tab.count(css(".message")) == 0
+  send(tab, perfect("A"))
+  tab.press("enter")
+  tab.press("escape")
+  tab.click("Practice")
+  expect tab.name_of(css(".tape:last-child svg")) == "You: K" and tab.is_visible("Done")
+}
