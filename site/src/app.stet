@@ -1,5 +1,6 @@
 import icons { Icon }
 import page
+import widgets/dialog
 import widgets/tabs
 import widgets/tooltips
 import ./keying
@@ -8,6 +9,7 @@ import ./scratch
 import ./screens { Screen }
 import ./speaker { Speaker, WebAudio }
 import ./views/free_key { FreeKey }
+import ./views/logbook { Logbook }
 import ./views/practice { Practice }
 
 with Speaker = WebAudio {}
@@ -59,9 +61,11 @@ view Page() {
         match screens.current {
           :practice => <Practice/>
           :free_key => <FreeKey/>
+          :logbook => <Logbook/>
         }
       </tabs.Panel>
     </main>
+    <dialog.ConfirmDialog/>
     <tooltips.Tooltips/>
   </div>
 }

@@ -14,6 +14,7 @@ pub var held: Tone? = none
 pub live is_connected = match screens.current {
   :practice => round.stage is :copied(_, _)
   :free_key => true
+  :logbook => false
 }
 
 // Times come from the events themselves, since a busy page may run their handlers late.

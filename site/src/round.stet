@@ -15,6 +15,7 @@ const most_tones = 40
 pub type Stage = resting | copying(Drill) | copied(Drill, List<Hearing>)
 
 pub var stage = Stage.resting
+pub var answer = ""
 
 // The tones of the try that she's in the middle of, and the review of the one that she has
 // finished.
@@ -29,20 +30,35 @@ pub fn begin() {
   sound.play(next.groups)
 }
 
+pub fn set_answer(text: Str) { @answer = text }
+
 // A drill is scored just once, however often it's played.
-pub fn check(answer: Str) -> Slip? {
+pub fn check() -> Slip? {
   :copying(current) = @stage else return none
-  hearings = copying.mark(current.letters(), answer) catch slip { return slip }
+  hearings = copying.mark(current.letters(), @answer) catch slip { return slip }
   saved.record_copy(hearings)
   @stage = :copied(current, hearings)
   none
 }
 
-// She meets a new letter by itself, before it turns up in a drill.
-pub fn move_on() {
+pub fn rest() {
+  @stage = :resting
+  @answer = ""
   @tapped = []
   @review = none
-  if saved.ear.unheard().is_empty() { begin() } else { @stage = :resting }
+}
+
+// She meets a new letter by itself, before it turns up in a drill.
+pub fn move_on() {
+  rest()
+  if saved.ear.unheard().is_empty() { begin() }
+}
+
+// Another tab may erase her progress, and with it the letters of this round.
+task rest_if_erased {
+  run while saved.ear.copies == 0
+
+  rest()
 }
 
 // A tone that follows a review starts another try.

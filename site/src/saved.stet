@@ -21,6 +21,8 @@ pub fn record_copy(hearings: [Hearing]) { @progress_slot.change(it => it.record_
 
 pub fn record_sending(review: Review) { @progress_slot.change(it => it.record_sending(review)) }
 
+pub fn erase_progress() { @progress_slot.set(Progress()) }
+
 pub fn set_speed(speed: Speed) { @settings_slot.change(it => it.speed = speed) }
 
 pub fn set_pitch(pitch: Pitch) { @settings_slot.change(it => it.voice.pitch = pitch) }

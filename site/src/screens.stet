@@ -4,6 +4,7 @@ import ./sound
 pub table Screen | title: Str {
   practice       | "Practice"
   free_key       | "Free key"
+  logbook        | "Logbook"
 }
 
 pub var current = Screen.practice

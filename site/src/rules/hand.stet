@@ -5,7 +5,7 @@ import ./reading { Dot }
 import ./sending { Attempt, Review, Rhythm }
 import ./troubles { Trouble }
 
-const speeds_kept = 30
+const speeds_kept = 20
 
 // Ten words a minute, which is a likely speed for a beginner.
 const first_guess: Dot = 120

@@ -26,7 +26,7 @@ test "her usual speed follows her latest sendings, and ignores one odd one" {
     hand.record(sending.review([:k], tapped("-.-", dot: dot)))
   }
 
-  expect hand.usual_dot() == 100 and hand.dots.size == 30
+  expect hand.usual_dot() == 100 and hand.dots.size == 20
 }
 
 test "a sending with no letter in it has no speed" {

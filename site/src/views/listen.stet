@@ -8,9 +8,6 @@ import ../sound
 import ./parts { Code, KeyHint, PlayButton }
 import ./wording
 
-// This is outside the form, so that it lasts through a visit to another screen.
-var answer = ""
-
 pub view CopyForm(drill: Drill) {
   var slip: Slip? = none
 
@@ -20,8 +17,7 @@ pub view CopyForm(drill: Drill) {
   }
 
   fn submit() {
-    @slip = round.check(@answer)
-    if @slip is none { @answer = "" }
+    @slip = round.check()
     if @slip == :blank { replay() }
   }
 
@@ -42,8 +38,11 @@ pub view CopyForm(drill: Drill) {
           autocapitalize="characters"
           spellcheck="false"
           autofocus
-          value={edit @answer}
-          on.input={@slip = none}
+          value={round.answer}
+          on.input={
+            round.set_answer(value)
+            @slip = none
+          }
         />
         <button class="primary">"Check"<KeyHint name="Enter"/></button>
       </div>
