@@ -39,11 +39,13 @@ html, body { background: #0c1117 }
 }
 
 h1, h2 { display: flex; align-items: center; gap: 0.55rem; font-family: var(--font-heading) }
-h1 { font-size: 1.6rem }
+h1 { margin: 0; font-size: 1.6rem }
 h2 { margin: 0; font-size: 1.25rem }
 h1 em, h2 > svg { color: var(--tint) }
 
 .panel {
+  --background: var(--panel);
+  --secondary: #27323f;
   display: grid;
   grid-template-columns: minmax(0, 1fr);
   align-content: start;
@@ -63,8 +65,9 @@ h1 em, h2 > svg { color: var(--tint) }
 }
 
 .sounding { box-shadow: 0 0 0 1px var(--tint), 0 0 24px -4px var(--tint) }
-.panels { display: grid; grid-template-columns: minmax(0, 1fr); align-content: start; gap: 1rem }
-.later { border-style: dashed; background: none }
+
+.panels { display: flex; flex-direction: column; gap: 1rem }
+.panels > :last-child { flex-grow: 1 }
 .speed { color: var(--muted-foreground) }
 .speed b { color: var(--hand) }
 .tapes { display: grid; grid-template-columns: minmax(0, 1fr); gap: 0.3rem }

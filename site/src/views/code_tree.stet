@@ -29,7 +29,7 @@ fn across(place: [Mark]) -> Text {
 
 // The digits are staggered, since a phone has no room for them side by side.
 fn down(place: [Mark]) -> Int {
-  8 + 48 * place.size + (if place.size == 5 and place[4] != place[0] { 22 } else { 0 })
+  8 + 48 * place.size + (if place.size == 5 and place[4] == :dash { 22 } else { 0 })
 }
 
 pub view CodeTree(path: List<Mark>) {

@@ -1,4 +1,12 @@
-form { display: grid; justify-items: center; gap: 0.8rem; max-width: none; text-align: center }
+form {
+  display: grid;
+  justify-items: center;
+  gap: 1.6rem;
+  max-width: none;
+  padding-block: min(3.5rem, 4vw);
+  text-align: center;
+}
+
 .answer { display: flex; gap: 0.6rem; width: min(100%, 26rem) }
 .answer button { height: auto }
 
@@ -14,16 +22,16 @@ input {
 }
 
 .lamps { display: flex; gap: 0.8rem }
-.lamps i { width: 1rem; height: 1rem; border: 1px solid var(--input); border-radius: 50% }
+.lamps i { width: 1.6rem; height: 1.6rem; border: 1px solid var(--input); border-radius: 50% }
 .lamps .lit { border-color: var(--tint); background: var(--tint); box-shadow: 0 0 14px var(--tint) }
 .new-group { margin-inline-start: min(1.5rem, 3vw) }
 
 .purpose { margin-block: -0.3rem; font-size: 0.85rem; text-align: center }
-.hearings { display: flex; justify-content: center; gap: min(0.6rem, 1vw); padding: 0 }
+.hearings { display: flex; justify-content: center; gap: min(0.6rem, 1vw); margin: 0; padding: 0 }
 
 .hearings li {
   display: grid;
-  flex: 0 1 6rem;
+  flex: 0 1 6.5rem;
   justify-items: center;
   gap: 0.6rem;
   min-width: 0;
@@ -32,7 +40,7 @@ input {
   border: 1px solid var(--border);
   border-radius: 0.75rem;
   background: var(--well);
-  font-size: min(1rem, 2.3vw);
+  font-size: min(0.75rem, 1.7vw);
 }
 
 .hearings b { font: 700 min(2.75rem, 9vw)/1 var(--font-letters) }

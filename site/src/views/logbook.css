@@ -19,5 +19,6 @@ dd { margin: 0; color: var(--tint); font-size: min(1.7rem, 5.5vw); font-weight: 
 }
 
 .bars i { min-height: 2px; border-radius: 3px 3px 0 0; background: var(--tint) }
+figcaption { color: var(--muted-foreground); font-size: 0.85rem }
 .letter b { margin-inline-end: 0.9rem; font: 700 1.15rem var(--font-letters) }
 .panel :global(td.ear), .panel :global(td.hand) { color: var(--tint) }

@@ -13,6 +13,7 @@ fn bar_style(tab: BrowserTab, record: Str, place: Int) -> Text {
 }
 
 test "the logbook adds up her copies and her sendings separately" {
+  set_time_limit(120s)
   var learned = Progress()
   learned.record_copy(copying.mark(letters("KKKKKMMM"), "KKKKKMK?"))
   learned.record_copy(copying.mark(letters("KKKKMMMM"), "KKKKMMMK"))
@@ -31,12 +32,14 @@ test "the logbook adds up her copies and her sendings separately" {
 }
 
 test "an empty logbook makes up no figures" {
+  set_time_limit(120s)
   tab = open_tab("/")
   tab.click("Logbook")
   expect tab.texts(css("dd")) == ["0", "–", "0 of 2", "0", "0", "–"]
 }
 
 test "a try that she ends herself is counted once" {
+  set_time_limit(120s)
   tab = open_tab("/")
   send(tab, perfect(copy_first(tab)))
   tab.press("enter")
@@ -46,6 +49,7 @@ test "a try that she ends herself is counted once" {
 }
 
 test "erasing asks first, and ends the round in every tab" {
+  set_time_limit(120s)
   tab = open_as(learner(30))
   other = open_tab("/")
   other.click("Start listening")

@@ -2,7 +2,8 @@
 import ../round
 import ./dials { Dials }
 import ./listen { CopyForm, CopyResult }
-import ./send { SendLater, SendPanel }
+import ./rhythm_guide { RhythmGuide }
+import ./send { SendPanel }
 import ./standing { Letters, Troubles }
 import ./welcome { Welcome }
 
@@ -13,7 +14,7 @@ pub view Practice() {
         :resting => <Welcome/>
         :copying(drill) => {
           <CopyForm drill={drill}/>
-          <SendLater/>
+          <RhythmGuide/>
         }
         :copied(drill, hearings) => {
           <CopyResult drill={drill} hearings={hearings}/>

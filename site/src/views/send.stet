@@ -12,13 +12,6 @@ import ./parts { KeyHint }
 import ./straight_key { StraightKey }
 import ./tape { Tape }
 
-pub view SendLater() {
-  <section class="panel hand later" aria-label="Hand">
-    <h2><Icon name={icons.hand}/>"Then send it back"</h2>
-    <p class="muted">"Once your copy is checked, the space bar becomes your Morse key."</p>
-  </section>
-}
-
 pub view SendPanel(meant: List<Letter>) {
   // The review gives way as soon as the key goes down for another try.
   live finished = if keying.held is none { round.review } else { none }

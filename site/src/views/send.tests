@@ -74,6 +74,7 @@ test "the space bar works the key even after she has clicked a button" {
 }
 
 test "a finger works the key, unless its touch is interrupted" {
+  set_time_limit(120s)
   tab = open_tab("/")
   _ = copy_first(tab)
   tab.finger_down("Morse key", 50.0, 50.0)

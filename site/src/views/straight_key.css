@@ -2,6 +2,7 @@
   display: grid;
   grid-template-columns: minmax(0, 1fr);
   justify-items: center;
+  align-self: start;
   gap: 0.4rem;
   width: 100%;
   padding: 0.5rem 1rem;

@@ -25,5 +25,6 @@ text { text-anchor: middle }
 
 @media (max-width: 40rem) {
   .tape { display: block; padding-inline: 0.6rem }
+  .ink { transform: scaleY(0.5); transform-box: fill-box; transform-origin: center }
   svg { display: block; width: 100% }
 }
