@@ -5,6 +5,7 @@ import widgets/tabs
 import widgets/tooltips
 import ./keying
 import ./round
+import ./saved
 import ./scratch
 import ./screens { Screen }
 import ./speaker { Speaker, WebAudio }
@@ -25,6 +26,7 @@ fn key_down(event: KeyEvent) {
     " " => if not event.repeat { keying.press(:space_bar, event.time_stamp) }
     "Escape" => if is_practice { round.clear_sending() } else { scratch.clear() }
     "Enter" if is_practice and not page.exists("button:focus:not(#key)") => {
+      if keying.held is not none { return }
       if round.tapped.is_empty() { round.move_on() } else { round.finish_sending() }
     }
     else => return
@@ -56,7 +58,12 @@ view Page() {
         view label(screen) { {screen.title} }
       </tabs.Tabs>
     </header>
-    <main>
+    <main class="panels">
+      if saved.is_unreadable {
+        <p class="alert warning" role="alert">
+          "Your saved progress couldn't be read, so you're starting afresh."
+        </p>
+      }
       <tabs.Panel id="screens">
         match screens.current {
           :practice => <Practice/>

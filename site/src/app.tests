@@ -12,3 +12,39 @@ test "every screen fits a phone, with all the letters" with test_tabs, Speaker =
     expect not tab.overflows_horizontally(css("html"))
   }
 }
+
+test "damaged progress is reported, and she can still practice"
+    with test_tabs, Speaker = FakeSpeaker {} {
+  tab = open_tab("/")
+  tab.store(
+    :local,
+    "progress",
+    each("nonsense", `{"ear":{"scores":[],"pairs":[],"copies":1},"hand":{}}`),
+  )
+  tab.reload()
+  expect tab.has_text(css(".alert"), "couldn't be read")
+  _ = copy_first(tab)
+  expect tab.is_visible("You copied 4 of 4") and tab.count(css(".alert")) == 0
+}
+
+test "a round goes on when the storage is full" with test_tabs, Speaker = FakeSpeaker {} {
+  tab = open_tab("/")
+  tab.set_storage_full(true)
+  _ = copy_first(tab)
+  expect tab.is_visible("You copied 4 of 4")
+}
+
+test "she's told if the volume is off" with test_tabs, Speaker = FakeSpeaker {} {
+  tab = open_tab("/")
+  tab.type("Volume", "0")
+  expect tab.has_text(css(".alert"), "volume is at zero")
+}
+
+test "the page survives random use, with the browser's real audio" with test_tabs {
+  set_time_limit(180s)
+  tab = open_as(learner(9))
+  tab.click("Start listening")
+  operator.answer(tab, "?")
+  operator.send(tab, operator.perfect("K"))
+  tab.run_random_steps(60)
+}

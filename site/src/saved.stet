@@ -15,6 +15,7 @@ live settings_slot = storage.slot("settings", Settings {})
 pub live learned = @progress_slot.value
 pub live ear = @learned.ear
 pub live hand = @learned.hand
+pub live is_unreadable = @progress_slot.is_unreadable
 pub live settings = @settings_slot.value
 
 pub fn record_copy(hearings: [Hearing]) { @progress_slot.change(it => it.record_copy(hearings)) }

@@ -47,11 +47,12 @@ data Note { wave: OscillatorNode, gate: GainNode }
 var audio: AudioContext? = none
 var latest: Note? = none
 
-pub fn is_available() -> Bool { window.supports("AudioContext") }
-
 fn begin_note(voice: Voice) -> Note? {
   end_note()
-  if @audio is none and is_available() { @audio = AudioContext(latency_hint: :interactive) }
+  if @audio is none and window.supports("AudioContext") {
+    @audio = AudioContext(latency_hint: :interactive)
+  }
+
   context = try @audio
   if context.state != :running { wake(context) }
 

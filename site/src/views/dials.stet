@@ -48,7 +48,11 @@ pub view Dials() {
       />
       <output for="volume">"{@voice.volume}%"</output>
     </div>
-    <p class="muted">"A lower speed stretches the gaps. The letters always sound the same."</p>
+    if @voice.volume == 0 {
+      <p class="alert warning" role="alert">"The volume is at zero, so you won't hear anything."</p>
+    } else {
+      <p class="muted">"A lower speed stretches the gaps. The letters always sound the same."</p>
+    }
   </section>
 }
 

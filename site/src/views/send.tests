@@ -86,3 +86,24 @@ test "a finger works the key, unless its touch is interrupted" {
   tab.finger_up()
   expect on_tape(tab) == "You: T" and Speaker.hush.calls.size == 2
 }
+
+test "a double click on Done doesn't skip the review" {
+  set_time_limit(120s)
+  tab = open_tab("/")
+  send(tab, perfect(copy_first(tab)))
+  done = tab.bounding_box("Done")
+  tab.double_click("Done")
+  expect tab.is_visible("Sent cleanly") and tab.bounding_box("Next group").overlaps(done)
+}
+
+test "Enter doesn't cut a try short in the middle of a tone" {
+  tab = open_tab("/")
+  _ = copy_first(tab)
+  send(tab, perfect("N"))
+  wait(100ms)
+  tab.key_down("space")
+  wait(300ms)
+  tab.press("enter")
+  tab.key_up("space")
+  expect on_tape(tab) == "You: K"
+}
