@@ -75,6 +75,11 @@ pub fn Ear.record(edit self, hearings: [Hearing]) {
   // A new letter has to earn its own score, so two can't arrive in a row.
   claim every i in had..@scores.size { @scores[i].recent.is_empty() }
 
+  // No letter gets the credit or the blame for another.
+  claim every i in 0..had {
+    is_fair((old @scores)[i], @scores[i], Letter.all[i], hearings)
+  }
+
   @pairs = troubles.after(@pairs, @confused_in(hearings), @told_apart_in(hearings))
   @copies += 1
   @scores = List.filled_by(@scores.size, i => scored(@scores[i], Letter.all[i], hearings))
@@ -83,11 +88,15 @@ pub fn Ear.record(edit self, hearings: [Hearing]) {
   }
 }
 
+// A letter only gains a point by being copied right, and only loses one by being missed.
+spec fn is_fair(before: Score, after: Score, letter: Letter, hearings: [Hearing]) -> Bool {
+  right = hearings.count(it => it.played == letter and it.typed == letter)
+  wrong = hearings.count(it => it.played == letter and it.typed != letter)
+  before.points() - wrong <= after.points() <= before.points() + right
+}
+
 fn scored(before: Score, letter: Letter, hearings: [Hearing]) -> Score {
-  // A letter only gains a point by being copied right, and only loses one by being missed.
-  spec right = hearings.count(it => it.played == letter and it.typed == letter)
-  spec wrong = hearings.count(it => it.played == letter and it.typed != letter)
-  claim before.points() - wrong <= result.points() <= before.points() + right
+  claim is_fair(before, result, letter, hearings)
 
   var score = before
   for hearing in hearings {
