@@ -30,3 +30,12 @@ test "the settings reach the speaker, and last through a reload" {
   tab.click("Play K")
   expect Speaker.play.calls.last()?.args.voice == Voice { pitch: 750, volume: 25 }
 }
+
+test "turning a dial during a copy replays the whole drill" {
+  tab = open_as(learner(8))
+  tab.click("Start listening")
+  drill = last_tones()
+  tab.type("Pitch", "500")
+  tab.focus("Your copy")
+  expect Speaker.play.calls.size == 2 and last_tones() == drill
+}

@@ -35,6 +35,7 @@ test "a short gap is flagged where it was, and the next group has those two lett
   expect findings(tab) == ["A short gap fused {first} and {second}. It lasted 1.3 dots. Aim for 3."]
   expect tab.attribute(css(".flag rect"), "x") == share(timing.total_ms(tones[..join]), whole_ms)
   expect tab.attribute(css(".flag rect"), "width") == share(130, whole_ms)
+  expect tab.texts(css(".flag")) == ["1"] and tab.texts(css(".bullet")) == ["1"]
 
   tab.press("enter")
   expect heard().contains(group[1..3]) and tab.count(css(".purpose")) == 0

@@ -1,5 +1,6 @@
 import test_tabs { css, open_tab, wait }
-import ../operator { FakeSpeaker, answer, heard }
+import ../operator { FakeSpeaker, answer, heard, open_as }
+import ../rules/helpers { learner }
 import ../speaker { Speaker }
 
 with test_tabs, Speaker = FakeSpeaker {}
@@ -49,4 +50,12 @@ test "a lamp lights as each letter begins, and a replay starts them over" {
   tab.click("Play again")
   wait(400ms)
   expect tab.count(css(".lamps .lit")) == 1 and tab.is_focused("Your copy")
+}
+
+test "two groups are shown apart, and may be typed with a space" {
+  tab = open_as(learner(8))
+  tab.click("Start listening")
+  answer(tab, "{heard()[..3]} {heard()[3..]}")
+  expect tab.is_visible("You copied 6 of 6")
+  expect tab.count(css(".new-group")) == 1 and tab.count(css(".new-group:nth-child(4)")) == 1
 }

@@ -107,3 +107,11 @@ test "Enter doesn't cut a try short in the middle of a tone" {
   tab.key_up("space")
   expect on_tape(tab) == "You: K"
 }
+
+test "a try doesn't end while the key is down" {
+  tab = open_tab("/")
+  send(tab, perfect(copy_first(tab)))
+  tab.key_down("space")
+  wait(5s)
+  expect tab.is_visible("Done")
+}

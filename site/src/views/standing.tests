@@ -13,6 +13,7 @@ test "scores count her right copies, and last through a reload" {
   k = times(copy_first(tab), 'K')
   tab.reload()
   expect tab.is_visible("Welcome back") and tab.is_visible("Hear K: {k} of 10")
+  expect (tab.attribute(css(".tile:first-child i"), "style") else "").contains("{k}0%")
   expect tab.texts(css("#outlook"))
     == ["U arrives when every letter has 9 of its last 10 right. So far K has {k}, M has {4 - k}."]
 }
@@ -40,9 +41,10 @@ test "a confused pair is drilled side by side until three groups are right" {
   group = heard()
   (played, typed) = (group[..1], if group[..1] == "K" { "M" } else { "K" })
   answer(tab, "{typed}{group[1..]}")
-  for left in ["3 clean groups", "2 clean groups", "1 clean group"] {
+  for passes, left in ["3 clean groups", "2 clean groups", "1 clean group"] {
     expect tab.texts(css("#pairs .name")) == ["K and {if played == "K" { "M" } else { played }}"]
     expect tab.name_of(css("#pairs .passes")) == "{left} to go"
+    expect tab.count(css("#pairs .passed")) == passes
     tab.press("enter")
     expect heard().contains("{played}{typed}") or heard().contains("{typed}{played}")
     answer(tab, heard())
