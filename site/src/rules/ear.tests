@@ -45,6 +45,18 @@ test "a pair passes only when both of its letters are played and right" {
   expect pairs_of(after_copies([("K", "M"), ("KM", "KM")])) == ["KM 2"]
 }
 
+const both_right = ("KMMK", "KMMK")
+
+test "a miss starts a pair's count again" {
+  missed = ("KMMK", each("????", "KMM?", "KQMK", "KMK"))
+  expect pairs_of(after_copies([("M", "K"), both_right, both_right, missed, both_right]))
+    == ["KM 2"]
+}
+
+test "a miss in a group that lacks one of the two leaves the count alone" {
+  expect pairs_of(after_copies([("M", "K"), both_right, both_right, ("KKKK", "????")])) == ["KM 1"]
+}
+
 test "perfect copying brings every letter, and then no more" {
   var ear = Ear()
   for _ in 0..9 * 36 {

@@ -53,6 +53,19 @@ test "a confused pair is drilled side by side until three groups are right" {
   expect tab.count(css(".trouble")) == 0
 }
 
+test "a pair stays listed when a miss breaks its run" {
+  tab = open_tab("/")
+  tab.click("Start listening")
+  answer(tab, "KKKK")
+  for is_right in [true, true, false, true] {
+    tab.press("enter")
+    answer(tab, if is_right { heard() } else { "????" })
+  }
+
+  expect tab.texts(css("#pairs .name")) == ["K and M"]
+  expect tab.name_of(css("#pairs .passes")) == "2 clean groups to go"
+}
+
 test "faulty sending is listed under timing, and leaves her listening as it was" {
   tab = open_as(learner(4))
   group = copy_first(tab)
