@@ -80,6 +80,17 @@ pub fn Ear.record(edit self, hearings: [Hearing]) {
     is_fair((old @scores)[i], @scores[i], Letter.all[i], hearings)
   }
 
+  // A pair has three groups to go after a miss, and only a group with both right takes one off.
+  claim every trouble in old @pairs {
+    to_go(trouble, hearings) == 0
+      or @pairs.any(it => it.what == trouble.what and it.passes_left >= to_go(trouble, hearings))
+  }
+
+  // A new pair has all three to go.
+  claim every trouble in @pairs {
+    trouble.passes_left == 3 or (old @pairs).any(it => it.what == trouble.what)
+  }
+
   @pairs = troubles.after(@pairs, @confused_in(hearings), @told_apart_in(hearings))
   @copies += 1
   @scores = List.filled_by(@scores.size, i => scored(@scores[i], Letter.all[i], hearings))
@@ -93,6 +104,17 @@ spec fn is_fair(before: Score, after: Score, letter: Letter, hearings: [Hearing]
   right = hearings.count(it => it.played == letter and it.typed == letter)
   wrong = hearings.count(it => it.played == letter and it.typed != letter)
   before.points() - wrong <= after.points() <= before.points() + right
+}
+
+// The fewest clean groups that a pair may still need after this one.
+spec fn to_go(before: Trouble<Pair>, hearings: [Hearing]) -> Int {
+  (a, b) = (before.what.earlier, before.what.later)
+  if hearings.all(it => it.played != a) or hearings.all(it => it.played != b) {
+    return before.passes_left
+  }
+
+  is_clean = hearings.all(it => it.typed == it.played or (it.played != a and it.played != b))
+  if is_clean { before.passes_left - 1 } else { 3 }
 }
 
 fn scored(before: Score, letter: Letter, hearings: [Hearing]) -> Score {

@@ -1,5 +1,6 @@
+import random
 import ./copying
-import ./helpers { letters }
+import ./helpers { learner, letters }
 
 fn after_copies(copies: [(Str, Str)]) -> Ear {
   var ear = Ear()
@@ -55,6 +56,47 @@ test "a miss starts a pair's count again" {
 
 test "a miss in a group that lacks one of the two leaves the count alone" {
   expect pairs_of(after_copies([("M", "K"), both_right, both_right, ("KKKK", "????")])) == ["KM 1"]
+}
+
+// Works the list out from all of her copies, newest first, and keeps no count.
+fn pairs_from(history: [List<Hearing>]) -> List<Text> {
+  var seen = List<Text>(), listed = List<Text>()
+  for at, group in reverse history {
+    for hearing in group {
+      typed = hearing.typed else continue
+      both = letters("KMU").filter(it => it == hearing.played or it == typed)
+      name = morse.spell(both)
+      if both.size < 2 or seen.has(name) { continue }
+      seen.push(name)
+      since = history[at + 1..]
+        .filter(later => both.all(letter => later.any(it => it.played == letter)))
+        .map(later => later.any(it => both.has(it.played) and it.typed != it.played))
+        .map(was_missed => if was_missed { "x" } else { "." })
+        .join("")
+      if since.contains("...") { continue }
+      run = since.size - 1 - (since.find_last('x') else -1)
+      listed.push("{name} {3 - run}")
+    }
+  }
+
+  listed
+}
+
+test "pairs are listed by their latest confusion, until three groups running are right" (
+  seed: u32,
+) {
+  var rng = random.new(seed), ear = learner(3).ear, history = List<List<Hearing>>()
+  misses: List<Letter?> = [Letter.k, Letter.m, Letter.u, Letter.zero, none]
+  for _ in 0..40 {
+    group = List.filled_by(4, _ => {
+      played = Letter.all[rng.below(3)]
+      Hearing { played, typed: if rng.chance(0.15) { misses[rng.below(5)] } else { some(played) } }
+    })
+
+    ear.record(group)
+    history.push(group)
+    expect pairs_of(ear) == pairs_from(history)
+  }
 }
 
 test "perfect copying brings every letter, and then no more" {
