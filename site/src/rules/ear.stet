@@ -91,7 +91,9 @@ pub fn Ear.record(edit self, hearings: [Hearing]) {
     trouble.passes_left == 3 or (old @pairs).any(it => it.what == trouble.what)
   }
 
-  @pairs = troubles.after(@pairs, @confused_in(hearings), @told_apart_in(hearings))
+  restarted =
+    @pairs.map(it => if it.what.was_missed_in(hearings) { troubles.fresh(it.what) } else { it })
+  @pairs = troubles.after(restarted, @confused_in(hearings), @told_apart_in(hearings))
   @copies += 1
   @scores = List.filled_by(@scores.size, i => scored(@scores[i], Letter.all[i], hearings))
   if @scores.size < Letter.all.size and @scores.all(score => score.is_reliable()) {
@@ -141,6 +143,13 @@ fn Ear.told_apart_in(self, hearings: [Hearing]) -> List<Pair> {
   @pairs
     .map(trouble => trouble.what)
     .filter(pair => was_copied(pair.earlier, hearings) and was_copied(pair.later, hearings))
+}
+
+// Whether both letters were played, and either was missed in any way.
+fn Pair.was_missed_in(self, hearings: [Hearing]) -> Bool {
+  hearings.any(it => it.played == @earlier)
+    and hearings.any(it => it.played == @later)
+    and hearings.any(it => (it.played == @earlier or it.played == @later) and not it.is_right())
 }
 
 // Whether the letter was played, and was right each time.

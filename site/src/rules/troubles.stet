@@ -9,6 +9,11 @@ pub data Trouble<T> { what: T, passes_left: Passes }
 
 pub Trouble<T: Json> is Json
 
+// A trouble whose count is at its start.
+pub fn fresh<T: Copy + Owned>(what: T) -> Trouble<T> {
+  Trouble { what, passes_left: passes_to_clear }
+}
+
 // The troubles after one more group. A failure starts the count again, even if the same thing also
 // went right elsewhere in that group.
 pub fn after<T: Equal + Copy + Owned>(
@@ -16,14 +21,24 @@ pub fn after<T: Equal + Copy + Owned>(
   failed: [T],
   passed: [T],
 ) -> List<Trouble<T>> {
-  var left = List<Trouble<T>>()
-  for what in failed {
-    if not left.any(trouble => trouble.what == what) {
-      left.push(Trouble { what, passes_left: passes_to_clear })
-    }
+  // A count goes down only by passing, and then by one.
+  claim every trouble in troubles { is_kept(trouble, passed, result) }
+  claim every it in result {
+    it.passes_left == 3 or troubles.any(had => had.what == it.what)
   }
 
-  for trouble in troubles {
+  var left = List<Trouble<T>>()
+  for at, what in failed {
+    invariant every it in left { it.passes_left == 3 }
+    invariant every done in failed[..at] { left.any(it => it.what == done) }
+
+    if not left.any(trouble => trouble.what == what) { left.push(fresh(what)) }
+  }
+
+  for at, trouble in troubles {
+    invariant every what in failed { left.any(it => it.what == what and it.passes_left == 3) }
+    invariant every done in troubles[..at] { is_kept(done, passed, left) }
+
     if failed.has(trouble.what) { continue }
     if not passed.has(trouble.what) {
       left.push(trouble)
@@ -33,6 +48,11 @@ pub fn after<T: Equal + Copy + Owned>(
   }
 
   left
+}
+
+spec fn is_kept<T: Equal>(trouble: Trouble<T>, passed: [T], left: [Trouble<T>]) -> Bool {
+  to_go = trouble.passes_left - (if passed.has(trouble.what) { 1 } else { 0 })
+  to_go == 0 or left.any(it => it.what == trouble.what and it.passes_left >= to_go)
 }
 
 // A long list is worked through a few at a time, starting with the latest failures.
