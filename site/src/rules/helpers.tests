@@ -10,21 +10,37 @@ pub fn letters(text: Str) -> List<Letter> {
 
 pub fn groups(text: Str) -> List<Group> { text.split(' ').list().map(word => letters(word)) }
 
-// Tones from a sketch such as "-.- --", in which a space is a gap of three dots, and "/" of seven.
-pub fn tapped(sketch: Str, dot: Int = 100) -> List<Tone> {
+// The lengths that a hand keeps to, which operators call its fist. The last three are gaps.
+pub data Fist { dot: Int, dash: Int, inside: Int, letter: Int, word: Int }
+
+pub fn Fist.new(dot: Int, dash: Int, inside: Int, letter: Int) -> Fist {
+  Fist { dot, dash, inside, letter, word: 10 * dot }
+}
+
+// Tones from a sketch such as "-.- --", in which a space ends a letter, and "/" a word.
+pub fn Fist.tap(self, sketch: Str) -> List<Tone> {
   var tones = List<Tone>(), gap = 0
   for sign in sketch.bytes {
     match sign {
-      ' ' => gap = 3 * dot
-      '/' => gap = 7 * dot
+      ' ' => gap = @letter
+      '/' => gap = @word
       else => {
-        tones.push(Tone { gap, length: if sign == '-' { 3 * dot } else { dot } })
-        gap = dot
+        tones.push(Tone { gap, length: if sign == '-' { @dash } else { @dot } })
+        gap = @inside
       }
     }
   }
 
   tones
+}
+
+pub fn Fist.send(self, text: Str) -> List<Tone> {
+  @tap(groups(text).map(word => sketch_of(word)).join("/"))
+}
+
+// A sketch in the textbook's proportions.
+pub fn tapped(sketch: Str, dot: Int = 100) -> List<Tone> {
+  Fist { dot, dash: 3 * dot, inside: dot, letter: 3 * dot, word: 7 * dot }.tap(sketch)
 }
 
 // From 30 words a minute down to 4.

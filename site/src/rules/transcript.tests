@@ -1,4 +1,4 @@
-import ./helpers { HumanDot, tapped }
+import ./helpers { Fist, HumanDot, tapped }
 
 fn transcribed(tones: [Tone]) -> Transcript {
   var transcript = Transcript(120)
@@ -23,4 +23,23 @@ test "an endless word loses no letter" {
 
 test "SOS is read at any speed, though a slow S begins by looking like TTT" (dot: HumanDot) {
   expect transcribed(tapped("... --- ...", dot: dot)).message() == "SOS"
+}
+
+const tight = Fist(150, 450, 75, 450)
+const light = Fist(80, 240, 140, 400)
+
+test "steady dots stay dots, however tight or open their gaps" {
+  (fist, text) = each(
+    (tight, "SOS"),
+    (tight, "HELLO"),
+    (tight, "HI"),
+    (light, "HI"),
+    (light, "SHE"),
+    (Fist(259, 920, 418, 1074), "DE IS"),
+  )
+  expect transcribed(fist.send(text)).message() == text
+}
+
+test "three tones of 300 ms are TTT, at a beginner's usual speed" {
+  expect transcribed(tapped("...", dot: 300)).message() == "TTT"
 }

@@ -1,5 +1,6 @@
 import test_tabs { css, open_tab, wait }
 import ../operator { FakeSpeaker, copy_first, perfect, send }
+import ../rules/helpers { Fist }
 import ../speaker { Speaker }
 
 with test_tabs, Speaker = FakeSpeaker {}
@@ -17,6 +18,19 @@ test "the free key decodes words, lights the way to the last letter, and scores 
   expect tab.stored(:local, "progress") is none
   tab.press("escape")
   expect tab.count(css(".message")) == 0 and tab.count(css(".lit")) == 0
+}
+
+test "a steady hand's message, tape and speed all show what she sent" {
+  (fist, text, on_tape, speed) = each(
+    (Fist(150, 450, 75, 450), "SOS", "You: S O S", "8 wpm"),
+    (Fist(80, 240, 140, 400), "HI", "You: H I", "15 wpm"),
+    (Fist(259, 920, 418, 1074), "DE IS", "You: D E I S", "5 wpm"),
+  )
+  tab = open_tab("/")
+  tab.click("Free key")
+  send(tab, fist.send(text))
+  expect tab.texts(css(".message")) == [text] and tab.texts(css(".speed")) == [speed]
+  expect tab.name_of(css(".tape svg")) == on_tape
 }
 
 test "a half-typed copy waits for her return" {
