@@ -1,7 +1,9 @@
+import random { Rng }
 import ./helpers { Fist, HumanDot, tapped }
+import ./morse { Letter }
 
-fn transcribed(tones: [Tone]) -> Transcript {
-  var transcript = Transcript(120)
+fn transcribed(tones: [Tone], usual: Dot = 120) -> Transcript {
+  var transcript = Transcript(usual)
   for tone in tones { transcript.add(tone) }
   transcript
 }
@@ -42,4 +44,145 @@ test "steady dots stay dots, however tight or open their gaps" {
 
 test "three tones of 300 ms are TTT, at a beginner's usual speed" {
   expect transcribed(tapped("...", dot: 300)).message() == "TTT"
+}
+
+// Half of these are at an end of the range, where readings are hardest to tell apart.
+fn pick(edit rng: Rng, low: Int, high: Int) -> Int {
+  match rng.below(4) {
+    0 => low
+    1 => high
+    else => rng.between(low, high)
+  }
+}
+
+fn steady_fist(edit rng: Rng) -> Fist {
+  dot = pick(edit rng, 40, 300)
+  dash = pick(edit rng, 3 * dot, 4 * dot)
+  inside = pick(edit rng, (dot + 1) / 2, 7 * dot / 4)
+  letter = pick(edit rng, 3 * dot, 5 * dot)
+  Fist { dot, dash, inside, letter, word: pick(edit rng, 10 * dot, 60 * dot) }
+}
+
+// A sketch of up to three words, of up to three letters, each of which has only these signs.
+fn words_of(edit rng: Rng, signs: Str) -> Text {
+  choices = Letter.all.filter(letter => letter.code.bytes.all(sign => signs.has(sign)))
+  List
+    .filled_by(rng.between(1, 3), _ => {
+      List.filled_by(rng.between(1, 3), _ => "{choices[rng.below(choices.size)].code}").join(" ")
+    })
+    .join("/")
+}
+
+// Mostly runs of dots alone or dashes alone, since those are what can be misread.
+fn any_words(edit rng: Rng) -> Text {
+  var sketch = ""
+  for i in 0..3 {
+    if i > 0 {
+      sketch += if rng.chance(0.5) { " " } else { "/" }
+    }
+
+    signs = [".", "-", ".-"][rng.below(3)]
+    sketch += words_of(edit rng, signs)
+  }
+
+  sketch
+}
+
+fn spelled(sketch: Str) -> Text {
+  sketch.split('/')
+    .list()
+    .map(word => {
+      word.split(' ')
+        .list()
+        .map(code => "{Letter.all.first_where(it => it.code == code)?.symbol else "?"}")
+        .join("")
+    })
+    .join(" ")
+}
+
+fn on_tape(transcript: Transcript) -> Text {
+  transcript.tail(1000, none).labels.map(label => label.symbol).join("")
+}
+
+test "a steady message is right after every tone, once it has a dot and a dash" (
+  seed: u32,
+  usual: HumanDot,
+) {
+  var rng = random.new(seed), transcript = Transcript(usual)
+  (fist, sketch) = (steady_fist(edit rng), any_words(edit rng))
+  for i, sign in sketch.bytes {
+    if sign is ' ' | '/' { continue }
+    so_far = sketch[..i + 1]
+    transcript.add(fist.tap(so_far).last() else panic("it ends with a tone"))
+    if not (so_far.has('.') and so_far.has('-')) { continue }
+    expect transcript.message() == spelled(so_far)
+    expect on_tape(transcript) == spelled(so_far).replace(" ", "") and transcript.dot() == fist.dot
+  }
+}
+
+// What a steady hand with this dot would have meant by tones of one length, if it could send them.
+fn meant_by(tones: [Tone], dot: Int) -> Text? {
+  length = tones[0].length
+  if length != dot and not (3 * dot <= length <= 4 * dot) { return none }
+  sign = if length == dot { "." } else { "-" }
+  var sketch = "{sign}", gaps = Map<Text, Int>()
+  for tone in tones[1..] {
+    pause = if 2 * dot <= 4 * tone.gap <= 7 * dot {
+      ""
+    } else if 3 * dot <= tone.gap <= 5 * dot {
+      " "
+    } else if tone.gap >= 10 * dot {
+      "/"
+    } else {
+      return none
+    }
+
+    if gaps.get_or_insert(pause, tone.gap) != tone.gap { return none }
+    sketch += "{pause}{sign}"
+  }
+
+  spelled(sketch)
+}
+
+test "tones of one length get the steady reading that's nearest her usual speed" (
+  seed: u32,
+  usual: HumanDot,
+) {
+  var rng = random.new(seed), transcript = Transcript(usual)
+  tones = steady_fist(edit rng).tap(words_of(edit rng, each(".", "-")))
+  nearest_first = List
+    .filled_by(261, i => 40 + i)
+    .sorted_by(dot => (1_000_000 * max(dot, usual) / min(dot, usual), -dot))
+  for i, tone in tones {
+    transcript.add(tone)
+    meant = nearest_first.filter_map(dot => meant_by(tones[..i + 1], dot))[0]
+    expect transcript.message() == meant and on_tape(transcript) == meant.replace(" ", "")
+  }
+}
+
+test "words with a dot and a dash are read right and left alone, as the speed changes" (seed: u32) {
+  var rng = random.new(seed), transcript = Transcript(120), earlier = "", pause = 0
+  for _ in 0..4 {
+    (fist, sketch) = (steady_fist(edit rng), any_words(edit rng).replace("/", " ") + " .-")
+    var tones = fist.tap(sketch)
+    tones[0].gap = pause
+    for tone in tones {
+      transcript.add(tone)
+      expect transcript.message().starts_with(earlier)
+    }
+
+    expect transcript.message() == earlier + spelled(sketch)
+    earlier += "{spelled(sketch)} "
+    pause = fist.word
+  }
+}
+
+test "however long the tones stay of one length, the first other one puts them right" {
+  (fist, text, usual) = each(
+    (tight, "HI".repeat(30) + "R", 40),
+    (Fist(300, 900, 300, 900), "S".repeat(50) + "F", 100),
+    (Fist(40, 120, 60, 120), "O".repeat(50) + "Q", 120),
+    (Fist(40, 120, 40, 120), "TTT ".repeat(50) + "K", 120),
+  )
+  expect transcribed(fist.send(text), usual: usual).message() == text
 }
