@@ -15,6 +15,9 @@ pub fn Run.symbol(self) -> Text { "{@letter()?.symbol else "?"}" }
 // A short tone or gap should last one dot and a long one three, so the line is drawn at two.
 pub fn is_long(ms: Int, dot: Dot) -> Bool { ms >= 2 * dot }
 
+// Words should be seven dots apart, and a beginner's letters are often more than three.
+pub fn is_word_gap(ms: Int, dot: Dot) -> Bool { ms >= 6 * dot }
+
 pub fn mark_of(tone: Tone, dot: Dot) -> Mark {
   if is_long(tone.length, dot) { :dash } else { :dot }
 }
@@ -62,6 +65,18 @@ fn misfit(tones: [Tone], dot: Dot, expected: Dot) -> F64 {
   }
 
   total
+}
+
+// Chooses among dots that all fit the tones, in the way that `guess_dot` settles a close call.
+pub fn likeliest(dots: [Dot], tones: [Tone], expected: Dot) -> Dot? {
+  best = try dots.min_by(dot => {
+    surprise_weight * distance(dot, expected) + letter_gap_cost * F64(runs(tones, dot).size)
+  })
+
+  // A hand with long dashes or open gaps gets more room between letters, if that changes no letter.
+  found = runs(tones, best)
+  measured = try measure_dot(found)
+  if measured > best and runs(tones, measured) == found { measured } else { best }
 }
 
 // The ear judges lengths by their ratio. The limit keeps one wild tone from outweighing the rest.

@@ -1,58 +1,128 @@
 // Decodes whatever she cares to send. Each word is read at its own speed and then left alone, so
-// speeding up or slowing down doesn't garble what came before.
+// speeding up or slowing down doesn't garble what came before. But words whose tones are all of one
+// length may be misread, so they stay open while later tones could put them right.
 import ./morse { Mark }
 import ./reading { Dot, Run }
+import ./steady
 import ./strip { Strip }
 import ./timing { Tone }
 
-// Words should be seven dots apart, and a beginner's letters are often more than three.
-const word_gap_dots = 6
-
-// Guessing the speed takes longer with each tone, so an endless word is settled in pieces. Each
-// piece ends between two letters, if it can.
+// Guessing an unsteady hand's speed takes longer with each tone, so its endless word is settled in
+// pieces. Each piece ends between two letters, if it can.
 const most_open_tones = 60
 
 data Measured { run: Run, dot: Dot }
 
-pub type Transcript { settled: List<Measured>, open: List<Tone>, expected: Dot }
+pub type Transcript {
+  settled: List<Measured>,
+
+  // What read as TTT when her hand changed may be a slow S, so it waits for the next word's speed.
+  doubtful: List<Tone>,
+  open: List<Tone>,
+  expected: Dot,
+}
 
 pub fn Transcript.new(expected: Dot) -> Transcript {
-  Transcript { settled: [], open: [], expected }
+  Transcript { settled: [], doubtful: [], open: [], expected }
 }
 
 pub fn Transcript.is_empty(self) -> Bool { @open.is_empty() }
 
-pub fn Transcript.dot(self) -> Dot { reading.guess_dot(@open, @expected) }
+pub fn Transcript.dot(self) -> Dot {
+  if steady.exact_dot(@open, @expected) is some(dot) {
+    // After a change of speed, the nearest reading of tones of one length isn't the likeliest.
+    if @settled.is_empty() or dot == @expected or has_both_marks(@open, dot) { return dot }
+  }
+
+  likely_dot(@open, @expected)
+}
+
+fn likely_dot(tones: [Tone], expected: Dot) -> Dot {
+  reading.likeliest(steady.rough_dots(tones), tones, expected)
+    else reading.guess_dot(tones, expected)
+}
 
 fn Transcript.runs_with(self, tones: [Tone]) -> List<Measured> {
-  dot = @dot()
-  @settled + reading.runs(tones, dot).map(run => Measured { run, dot })
+  @settled + @unsettled(tones, @dot())
+}
+
+fn Transcript.unsettled(self, tones: [Tone], dot: Dot) -> List<Measured> {
+  measured(@doubtful, likely_dot(@doubtful, dot)) + measured(tones, dot)
+}
+
+fn measured(tones: [Tone], dot: Dot) -> List<Measured> {
+  reading.runs(tones, dot).map(run => Measured { run, dot })
 }
 
 pub fn Transcript.add(edit self, tone: Tone) {
-  if @should_settle_before(tone) {
-    @settled = @runs_with(@open)
-    @expected = (@expected + @dot()) / 2
-    @open = []
-  }
-
+  dot = @dot()
   @open.push(tone)
+  if @end_of_sure_words(dot) is some(end) { @settle(end, dot) }
+  if @end_of_piece(dot) is some(end) { @settle(end, dot) }
 }
 
-fn Transcript.should_settle_before(self, tone: Tone) -> Bool {
-  dot = @dot()
-  limit = if reading.is_long(tone.gap, dot) { most_open_tones / 2 } else { most_open_tones }
+fn Transcript.settle(edit self, end: Int, dot: Dot) {
+  tones = @open[..end]
+  is_doubtful =
+    reading.runs(tones, dot).all(run => run.letter() == :t) and not is_nearly_steady(@open)
+  if is_doubtful and @doubtful.size + end <= most_open_tones / 2 {
+    @doubtful += tones
+  } else {
+    @settled += @unsettled(tones, dot)
+    @doubtful = []
+    @expected = if has_both_marks(tones, dot) { dot } else { (@expected + dot) / 2 }
+  }
 
-  // What reads as TTT may yet turn out to be a slow S, so it stays open.
-  is_certain = reading.runs(@open, dot).any(run => run.letter() != :t)
-  @open.size >= limit or (is_certain and tone.gap >= word_gap_dots * dot)
+  @open.remove_range(0, end)
+}
+
+// Where the words that can be settled end. `dot` is the one from before the newest tone.
+fn Transcript.end_of_sure_words(self, dot: Dot) -> Int? {
+  var starts = List<Int>()
+  for i in 1..@open.size {
+    if reading.is_word_gap(@open[i].gap, dot) { starts.push(i) }
+  }
+
+  last = try starts.last()
+  newest = @open.size - 1
+  word = @open[(starts.last_where(at => at < newest) else 0)..newest]
+
+  // A word with both marks shows her speed, and once that's known, dots alone can be trusted.
+  has_known_dots = not @settled.is_empty() and has_mark(word, :dot, dot)
+  if has_known_dots or has_both_marks(word, dot) { return last }
+  if is_nearly_steady(@open) { return none }
+
+  // Her speed has changed, and a slower word may so far have looked like several.
+  starts.first_where(at => is_nearly_steady(@open[at..])) else last
+}
+
+fn Transcript.end_of_piece(self, dot: Dot) -> Int? {
+  newest = @open.size - 1
+  starts_letter = reading.is_long(@open[newest].gap, dot)
+  limit = if starts_letter { most_open_tones / 2 } else { most_open_tones }
+  if newest < limit or is_nearly_steady(@open) { return none }
+  letter_start = @open.find_last_where(tone => reading.is_long(tone.gap, dot)) else 0
+  if newest - letter_start < limit { letter_start } else { newest }
+}
+
+fn is_nearly_steady(tones: [Tone]) -> Bool { not steady.rough_dots(tones).is_empty() }
+
+fn has_mark(tones: [Tone], mark: Mark, dot: Dot) -> Bool {
+  tones.any(tone => reading.mark_of(tone, dot) == mark)
+}
+
+fn has_both_marks(tones: [Tone], dot: Dot) -> Bool {
+  has_mark(tones, :dot, dot) and has_mark(tones, :dash, dot)
 }
 
 pub fn Transcript.message(self) -> Text {
   all = @runs_with(@open)
   var text = ""
   for i, it in all {
-    if i > 0 and it.run.tones[0].gap >= word_gap_dots * min(it.dot, all[i - 1].dot) { text += " " }
+    if i > 0 and reading.is_word_gap(it.run.tones[0].gap, min(it.dot, all[i - 1].dot)) {
+      text += " "
+    }
+
     text += it.run.symbol()
   }
 

@@ -63,8 +63,9 @@ fn steady_fist(edit rng: Rng) -> Fist {
   Fist { dot, dash, inside, letter, word: pick(edit rng, 10 * dot, 60 * dot) }
 }
 
-// A sketch of up to three words, of up to three letters, each of which has only these signs.
+// A sketch of a few short words that have only these signs, or of one long row of E's or T's.
 fn words_of(edit rng: Rng, signs: Str) -> Text {
+  if rng.chance(0.2) { return List.filled(rng.between(1, 9), signs[..1]).join(" ") }
   choices = Letter.all.filter(letter => letter.code.bytes.all(sign => signs.has(sign)))
   List
     .filled_by(rng.between(1, 3), _ => {
@@ -186,3 +187,56 @@ test "however long the tones stay of one length, the first other one puts them r
   )
   expect transcribed(fist.send(text), usual: usual).message() == text
 }
+
+test "a hand needn't be steady to the millisecond" (seed: u32) {
+  var rng = random.new(seed)
+  text = each("SOS", "HI", "SHE IS HOME")
+  var tones = each(tight, light).send(text)
+  for edit tone in tones {
+    tone.gap = tone.gap * rng.between(95, 105) / 100
+    tone.length = tone.length * rng.between(95, 105) / 100
+  }
+
+  expect transcribed(tones).message() == text
+}
+
+test "a change of speed beside a word of dots alone garbles neither word" {
+  expect transcribed(tapped(".... ..", dot: 60) + tapped("/... --- ...", dot: 180)).message()
+    == "HI SOS"
+  expect transcribed(tapped("-.-. --.-", dot: 60) + tapped("/.... ..", dot: 150)).message()
+    == "CQ HI"
+  quick = Fist { dot: 60, dash: 180, inside: 60, letter: 180, word: 1260 }
+  expect transcribed(tapped("-.-/.... ..", dot: 180) + quick.tap("/-.-")).message() == "K HI K"
+}
+
+test "a stumble anywhere in an endless word cuts no letter in two" {
+  var tones = tapped("-.- ".repeat(50))
+  tones[each(0, 59, 90, 92)].length = 900
+  expect transcribed(tones).message() == "K".repeat(50)
+}
+
+test "a word with a dot and a dash is left alone, whatever came before it" (seed: u32) {
+  var rng = random.new(seed), transcript = Transcript(120), earlier = "", pause = 0
+  for _ in 0..6 {
+    (fist, signs) = (steady_fist(edit rng), [".", "-", ".-"][rng.below(3)])
+    sketch = words_of(edit rng, signs).replace("/", " ")
+    var tones = fist.tap(sketch)
+    tones[0].gap = pause
+    for tone in tones {
+      transcript.add(tone)
+      expect transcript.message().starts_with(earlier)
+    }
+
+    if sketch.has('.') and sketch.has('-') { earlier = transcript.message() + " " }
+    pause = fist.word
+  }
+}
+
+test "slow T's don't blur the quick words after them" {
+  var quick = Fist(40, 120, 40, 120).send("A N")
+  quick[0].gap = 1000
+  expect transcribed(tapped("- - - -") + quick).message() == "TTTT A N"
+}
+
+expect transcribed(Fist(100, 300, 100, 300).send("TTTTT AM TTTTT K")).message()
+  == "TTTTT AM TTTTT K"
