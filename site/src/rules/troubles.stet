@@ -28,16 +28,14 @@ pub fn after<T: Equal + Copy + Owned>(
   }
 
   var left = List<Trouble<T>>()
-  for at, what in failed {
+  for what in failed {
     invariant every it in left { it.passes_left == 3 }
-    invariant every done in failed[..at] { left.any(it => it.what == done) }
 
     if not left.any(trouble => trouble.what == what) { left.push(fresh(what)) }
   }
 
-  for at, trouble in troubles {
+  for trouble in troubles {
     invariant every what in failed { left.any(it => it.what == what and it.passes_left == 3) }
-    invariant every done in troubles[..at] { is_kept(done, passed, left) }
 
     if failed.has(trouble.what) { continue }
     if not passed.has(trouble.what) {
