@@ -1,6 +1,8 @@
 // Turns letters into timed tones, by Farnsworth's method. A letter always has the same brisk
 // rhythm, so that it's learned as one sound, and a lower speed only adds time to think.
-import ./morse { Group, Mark }
+import ./morse { Group, Letter, Mark }
+
+part proofs/timing
 
 pub const slowest = 4
 pub const fastest = 20
@@ -19,10 +21,23 @@ pub type Pause = start | mark | letter | word
 pub data Beat { pause: Pause, mark: Mark }
 
 pub fn beats(groups: [Group]) -> List<Beat> {
+  claim result == spelled_groups(groups)
+
   var all = List<Beat>(), pause = Pause.start
-  for group in groups {
-    for letter in group {
-      for mark in letter.marks() {
+  for g, group in groups {
+    invariant all == spelled_groups(groups[..g])
+    invariant pause == (if g == 0 { Pause.start } else { Pause.word })
+
+    spec (before_group, first) = (all, pause)
+    for l, letter in group {
+      invariant all == before_group + spelled_group(group[..l], first)
+      invariant pause == (if l == 0 { first } else { Pause.letter })
+
+      spec (before_letter, opening) = (all, pause)
+      for m, mark in letter.marks() {
+        invariant all == before_letter + spelled_letter(letter, opening)[..m]
+        invariant pause == (if m == 0 { opening } else { Pause.mark })
+
         all.push(Beat { pause, mark })
         pause = :mark
       }
@@ -34,6 +49,26 @@ pub fn beats(groups: [Group]) -> List<Beat> {
   }
 
   all
+}
+
+// A word's gap comes before each group but the first.
+spec fn spelled_groups(groups: [Group]) -> [Beat] {
+  if groups.is_empty() { return [] }
+  spelled_group(groups[0], :start) + groups[1..].flat_map(group => spelled_group(group, :word))
+}
+
+// A letter's gap comes before each letter of a group but the first.
+spec fn spelled_group(group: [Letter], opening: Pause) -> [Beat] {
+  if group.is_empty() { return [] }
+  spelled_letter(group[0], opening) + group[1..].flat_map(letter => spelled_letter(letter, :letter))
+}
+
+// A letter has a beat for each sign of its code, with only the shortest gap between them.
+spec fn spelled_letter(letter: Letter, opening: Pause) -> [Beat] {
+  range_list(0, letter.code.size).map(i => Beat {
+    pause: if i == 0 { opening } else { :mark },
+    mark: if letter.code[i] == '-' { :dash } else { :dot },
+  })
 }
 
 // Speed is measured by the word PARIS, which has 31 dots' worth of time inside its letters and 19
@@ -69,6 +104,31 @@ pub fn tones(groups: [Group], speed: Speed) -> List<Tone> {
   beats(groups)
     .map(beat => Tone { gap: gap_ms(beat.pause, speed), length: beat.mark.dots * dot_ms })
 }
+
+// Wherever a letter stands, and at any speed, she hears its own code in one piece, set apart from
+// the letter before. This is said of the tones alone, so it doesn't take `beats` on trust.
+pub proof fn plays_each_letter_whole(groups: [Group], speed: Speed, g: Int, l: Int) {
+  require 0 <= g < groups.size, 0 <= l < groups[g].size
+
+  spec (played, code) = (tones(groups, speed), groups[g][l].code)
+  spec first = groups[..g].sum(signs_in) + signs_in(groups[g][..l])
+  claim played.size == groups.sum(signs_in) and 0 <= first < first + code.size <= played.size
+  claim every i in 0..code.size {
+    played[first + i].length == (if code[i] == '-' { 180 } else { 60 })
+  }
+
+  claim every i in 1..code.size { played[first + i].gap == 60 }
+  claim if l > 0 { played[first].gap >= 180 } else if g > 0 { played[first].gap >= 420 }
+
+  opening = if g == 0 { Pause.start } else { Pause.word }
+  groups_size(groups)
+  groups_size(groups[..g])
+  group_size(groups[g][..l], opening)
+  group_is_in_place(groups, g)
+  letter_is_in_place(groups[g], opening, l)
+}
+
+spec fn signs_in(letters: [Letter]) -> Int { letters.sum(letter => letter.code.size) }
 
 // Slowing down stretches every gap between letters and words, and nothing else.
 pub proof fn slowing_stretches_only_gaps(groups: [Group], slow: Speed, fast: Speed) {
