@@ -4,6 +4,8 @@ import ./copying { Hearing }
 import ./morse { Letter }
 import ./troubles { Trouble }
 
+part proofs/ear
+
 // A letter is reliable when 9 of its last 10 hearings were right.
 pub const hearings_kept = 10
 pub const points_needed = 9
@@ -91,9 +93,48 @@ pub fn Ear.record(edit self, hearings: [Hearing]) {
     trouble.passes_left == 3 or (old @pairs).any(it => it.what == trouble.what)
   }
 
+  // A confusion always lists its pair.
+  claim every pair: Pair {
+    if was_confused(pair, had, hearings) { @pairs.any(it => it.what == pair) }
+  }
+
+  // Nothing else makes a pair, and each has just the count that it's due. No count is zero, so a
+  // pair leaves with its third clean group.
+  claim every trouble in @pairs {
+    if was_confused(trouble.what, had, hearings) {
+      trouble.passes_left == 3
+    } else {
+      (old @pairs).any(it => it.what == trouble.what and trouble.passes_left == to_go(it, hearings))
+    }
+  }
+
+  // No pair gets a second place on the list.
+  claim if troubles.has_no_repeats(old @pairs) { troubles.has_no_repeats(@pairs) }
+
+  // The pairs that she has just confused go to the top, and the rest keep their order.
+  claim every i in 1..@pairs.size {
+    was_confused(@pairs[i - 1].what, had, hearings)
+      or not was_confused(@pairs[i].what, had, hearings)
+  }
+
+  claim @pairs.filter(it => not was_confused(it.what, had, hearings)).map(it => it.what)
+    == (old @pairs)
+      .filter(it => not was_confused(it.what, had, hearings) and to_go(it, hearings) > 0)
+      .map(it => it.what)
+
   restarted =
     @pairs.map(it => if it.what.was_missed_in(hearings) { troubles.fresh(it.what) } else { it })
-  @pairs = troubles.after(restarted, @confused_in(hearings), @told_apart_in(hearings))
+  (confused, told_apart) = (@confused_in(hearings), @told_apart_in(hearings))
+  prove every i, it in @pairs {
+    restarted[i].what == it.what and troubles.to_go(restarted[i], told_apart) == to_go(it, hearings)
+  } by {
+    count_is_due(it, restarted[i], told_apart, hearings)
+  }
+
+  proof same_pairs_stay(@pairs, restarted, confused, told_apart, had, hearings)
+  @pairs = troubles.after(restarted, confused, told_apart)
+  prove @pairs.filter(it => not was_confused(it.what, had, hearings))
+    == @pairs.filter(it => not confused.has(it.what))
   @copies += 1
   @scores = List.filled_by(@scores.size, i => scored(@scores[i], Letter.all[i], hearings))
   if @scores.size < Letter.all.size and @scores.all(score => score.is_reliable()) {
@@ -108,8 +149,17 @@ spec fn is_fair(before: Score, after: Score, letter: Letter, hearings: [Hearing]
   before.points() - wrong <= after.points() <= before.points() + right
 }
 
-// The fewest clean groups that a pair may still need after this one.
+// Whether she has met both letters, and typed one when the other was played.
+spec fn was_confused(pair: Pair, letters_known: Int, hearings: [Hearing]) -> Bool {
+  opaque
+  (a, b) = (pair.earlier, pair.later)
+  Int(a) < Int(b) < letters_known
+    and hearings.any(it => (it.played == a and it.typed == b) or (it.played == b and it.typed == a))
+}
+
+// The clean groups that a pair still needs after this one, unless she has confused it again.
 spec fn to_go(before: Trouble<Pair>, hearings: [Hearing]) -> Int {
+  opaque
   (a, b) = (before.what.earlier, before.what.later)
   if hearings.all(it => it.played != a) or hearings.all(it => it.played != b) {
     return before.passes_left
@@ -132,6 +182,10 @@ fn scored(before: Score, letter: Letter, hearings: [Hearing]) -> Score {
 
 // A letter that she hasn't met can't be practiced, so typing one is just a miss.
 fn Ear.confused_in(self, hearings: [Hearing]) -> List<Pair> {
+  claim every pair: Pair {
+    result.has(pair) == was_confused(pair, @scores.size, hearings)
+  }
+
   hearings.filter_map(hearing => {
     typed = try hearing.typed
     if hearing.is_right() or not @knows(typed) or not @knows(hearing.played) { return none }
@@ -140,6 +194,11 @@ fn Ear.confused_in(self, hearings: [Hearing]) -> List<Pair> {
 }
 
 fn Ear.told_apart_in(self, hearings: [Hearing]) -> List<Pair> {
+  claim every it in @pairs {
+    result.has(it.what)
+      == (is_copied(it.what.earlier, hearings) and is_copied(it.what.later, hearings))
+  }
+
   @pairs
     .map(trouble => trouble.what)
     .filter(pair => was_copied(pair.earlier, hearings) and was_copied(pair.later, hearings))
@@ -154,6 +213,13 @@ fn Pair.was_missed_in(self, hearings: [Hearing]) -> Bool {
 
 // Whether the letter was played, and was right each time.
 fn was_copied(letter: Letter, hearings: [Hearing]) -> Bool {
+  claim result == is_copied(letter, hearings)
+
   own = hearings.filter(hearing => hearing.played == letter)
   not own.is_empty() and own.all(hearing => hearing.is_right())
+}
+
+spec fn is_copied(letter: Letter, hearings: [Hearing]) -> Bool {
+  hearings.any(it => it.played == letter)
+    and hearings.all(it => it.played != letter or it.typed == letter)
 }

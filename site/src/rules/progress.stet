@@ -1,8 +1,9 @@
 // All that's saved about the learner. Her ear and her hand are kept strictly apart.
 import json { Json }
 import ./copying { Hearing }
-import ./ear { Ear }
+import ./ear { Ear, Pair }
 import ./hand { Hand }
+import ./morse { Letter }
 import ./sending { Review }
 
 pub type Progress { pub readonly ear: Ear, pub readonly hand: Hand }
@@ -22,4 +23,37 @@ pub fn Progress.record_sending(edit self, review: Review) {
   claim identical(@ear, old @ear)
 
   @hand.record(review)
+}
+
+// A mix-up is never overlooked, dropped early or held against her for good, whatever her record.
+// The page never calls this. It's a function because a claim can't make calls that edit.
+pub fn mix_up_takes_three_groups(
+  take learned: Progress,
+  a: Letter,
+  b: Letter,
+  mixed_up: [Hearing],
+  perfect: [List<Hearing>; 3],
+) -> Bool {
+  require Int(a) < Int(b) and learned.ear.knows(b)
+  require mixed_up.has(Hearing { played: a, typed: b })
+    or mixed_up.has(Hearing { played: b, typed: a })
+  require every group in perfect {
+    group.any(it => it.played == a)
+      and group.any(it => it.played == b)
+      and group.all(it => it.typed == it.played)
+  }
+
+  claim result
+
+  pair = Pair { earlier: a, later: b }
+  learned.record_copy(mixed_up)
+  for done, group in perfect {
+    invariant done == 3 or learned.ear.pairs.any(it => it.what == pair)
+    invariant learned.ear.pairs.all(it => it.what != pair or it.passes_left == 3 - done)
+
+    if not learned.ear.pairs.any(it => it.what == pair) { return false }
+    learned.record_copy(group)
+  }
+
+  not learned.ear.pairs.any(it => it.what == pair)
 }

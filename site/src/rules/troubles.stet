@@ -27,14 +27,48 @@ pub fn after<T: Equal + Copy + Owned>(
     it.passes_left == 3 or troubles.any(had => had.what == it.what)
   }
 
+  // Whatever failed is listed with three to go. Anything else has just what's left of its count,
+  // so it goes when that runs out.
+  claim every what in failed { result.any(it => it.what == what) }
+  claim every it in result {
+    if failed.has(it.what) {
+      it.passes_left == 3
+    } else {
+      troubles.any(had => had.what == it.what and it.passes_left == to_go(had, passed))
+    }
+  }
+
+  claim if has_no_repeats(troubles) { has_no_repeats(result) }
+
+  // The failures go to the top, and the rest keep their order.
+  claim every i in 1..result.size {
+    failed.has(result[i - 1].what) or not failed.has(result[i].what)
+  }
+
+  claim result.filter(it => not failed.has(it.what)).map(it => it.what)
+    == troubles.filter(it => not failed.has(it.what) and to_go(it, passed) > 0).map(it => it.what)
+
   var left = List<Trouble<T>>()
   for what in failed {
-    invariant every it in left { it.passes_left == 3 }
+    invariant every it in left { it.passes_left == 3 and failed.has(it.what) }
+    invariant has_no_repeats(left)
 
     if not left.any(trouble => trouble.what == what) { left.push(fresh(what)) }
   }
 
-  for trouble in troubles {
+  spec top = left
+  for done, trouble in troubles {
+    invariant left.size >= top.size and left[..top.size] == top
+    invariant every i in top.size..left.size { not failed.has(left[i].what) }
+    invariant every it in left {
+      failed.has(it.what) or troubles[..done].any(had => had.what == it.what)
+    }
+
+    invariant if has_no_repeats(troubles) { has_no_repeats(left) }
+    invariant left.filter(it => not failed.has(it.what)).map(it => it.what)
+      == troubles[..done]
+        .filter(it => not failed.has(it.what) and to_go(it, passed) > 0)
+        .map(it => it.what)
     invariant every what in failed { left.any(it => it.what == what and it.passes_left == 3) }
 
     if failed.has(trouble.what) { continue }
@@ -49,8 +83,18 @@ pub fn after<T: Equal + Copy + Owned>(
 }
 
 spec fn is_kept<T: Equal>(trouble: Trouble<T>, passed: [T], left: [Trouble<T>]) -> Bool {
-  to_go = trouble.passes_left - (if passed.has(trouble.what) { 1 } else { 0 })
-  to_go == 0 or left.any(it => it.what == trouble.what and it.passes_left >= to_go)
+  needed = to_go(trouble, passed)
+  needed == 0 or left.any(it => it.what == trouble.what and it.passes_left >= needed)
+}
+
+pub spec fn to_go<T: Equal>(trouble: Trouble<T>, passed: [T]) -> Int {
+  trouble.passes_left - (if passed.has(trouble.what) { 1 } else { 0 })
+}
+
+pub spec fn has_no_repeats<T: Equal>(troubles: [Trouble<T>]) -> Bool {
+  every i in 0..troubles.size {
+    every j in 0..i { troubles[i].what != troubles[j].what }
+  }
 }
 
 // A long list is worked through a few at a time, starting with the latest failures.
