@@ -11,6 +11,9 @@ pub fn Hearing.is_right(self) -> Bool { @typed == @played }
 
 // Spaces and case don't matter, and "?" stands for a letter that she missed.
 pub fn mark(played: [Letter], answer: Str) -> List<Hearing> {
+  // Each letter that was played is marked once.
+  claim if succeeds { result.map(it => it.played) == played }
+
   var typed = List<Letter?>()
   for character in answer.chars {
     if character.is_space() { continue }
@@ -27,6 +30,13 @@ pub fn mark(played: [Letter], answer: Str) -> List<Hearing> {
 // A short answer has its holes put wherever they leave the most letters right, so that dropping one
 // letter doesn't spoil all those after it.
 fn line_up(played: [Letter], typed: [Letter?]) -> List<Hearing> {
+  proved require typed.size <= played.size
+  claim result.map(it => it.played) == played
+
+  // She's held to just the letters that she typed, in order, and a full answer is never shifted.
+  claim result.filter_map(it => it.typed) == typed.filter_map(it => it)
+  claim if typed.size == played.size { result.map(it => it.typed) == typed }
+
   first = played.first() else return []
   if typed.is_empty() {
     return played.map(letter => Hearing { played: letter, typed: none })

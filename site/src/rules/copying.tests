@@ -34,3 +34,15 @@ test "every played letter is marked once, and every typed one is used in order" 
   expect hearings.map(hearing => hearing.played) == played
   expect hearings.filter_map(hearing => hearing.typed) == typed
 }
+
+test "leaving letters out costs only those letters" {
+  played = letters(each("KMKMKM", "KKMMKK", "KMUUMK"))
+  for kept in 1..64 {
+    var typed = List<Letter>()
+    for i, letter in played {
+      if ((kept >> i) & 1) == 1 { typed.push(letter) }
+    }
+
+    expect count_right(mark(played, morse.spell(typed))) == typed.size
+  }
+}

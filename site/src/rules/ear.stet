@@ -82,6 +82,11 @@ pub fn Ear.record(edit self, hearings: [Hearing]) {
     is_fair((old @scores)[i], @scores[i], Letter.all[i], hearings)
   }
 
+  // Each score is of that letter's last ten hearings, so it's the oldest that are forgotten.
+  claim every i in 0..had {
+    @scores[i].recent == last_ten((old @scores)[i].recent + outcomes(Letter.all[i], hearings))
+  }
+
   // A pair has three groups to go after a miss, and only a group with both right takes one off.
   claim every trouble in old @pairs {
     to_go(trouble, hearings) == 0
@@ -149,6 +154,13 @@ spec fn is_fair(before: Score, after: Score, letter: Letter, hearings: [Hearing]
   before.points() - wrong <= after.points() <= before.points() + right
 }
 
+// Whether the letter was copied right, each time that it was played.
+spec fn outcomes(letter: Letter, hearings: [Hearing]) -> [Bool] {
+  hearings.filter(it => it.played == letter).map(it => it.typed == letter)
+}
+
+spec fn last_ten(all: [Bool]) -> [Bool] { all[max(all.size - 10, 0)..] }
+
 // Whether she has met both letters, and typed one when the other was played.
 spec fn was_confused(pair: Pair, letters_known: Int, hearings: [Hearing]) -> Bool {
   opaque
@@ -171,9 +183,12 @@ spec fn to_go(before: Trouble<Pair>, hearings: [Hearing]) -> Int {
 
 fn scored(before: Score, letter: Letter, hearings: [Hearing]) -> Score {
   claim is_fair(before, result, letter, hearings)
+  claim result.recent == last_ten(before.recent + outcomes(letter, hearings))
 
   var score = before
-  for hearing in hearings {
+  for done, hearing in hearings {
+    invariant score.recent == last_ten(before.recent + outcomes(letter, hearings[..done]))
+
     if hearing.played == letter { score = score.after(hearing.is_right()) }
   }
 
