@@ -1,8 +1,13 @@
 // Compares what the learner tapped with the letters that she meant, and finds the timing faults.
 import json { Json }
+import ./judgment {
+  are_judged, has_right_strokes, is_bad_mark, is_fusion, is_judged, is_mistimed, is_split,
+}
 import ./morse { Letter }
 import ./reading { Dot, Run, is_long, mark_of }
 import ./timing { Tone }
+
+part proofs/sending
 
 // The four ways in which timing can change what a listener hears.
 pub type Rhythm = fused(Letter, Letter) | split(Letter) | long_dot(Letter) | short_dash(Letter)
@@ -52,13 +57,25 @@ pub fn Review.read_as(self) -> Text { reading.text_of(reading.runs(@tones, @dot)
 pub fn review(meant: [Letter], tones: [Tone]) -> Review {
   require not meant.is_empty()
 
+  // Each letter is judged once, and each tone counts toward just one of them, in order.
+  claim result.attempts.map(it => it.letter) == meant
+  claim result.tones == tones and result.attempts.flat_map(it => it.tones) == tones
+
+  // Each letter has just the flags and the verdict that its tones deserve.
+  claim are_judged(result.attempts, result.dot)
+
+  // She's never blamed for a tone or a gap that was well timed, or that she didn't send.
+  claim every fault in result.faults() { is_mistimed(fault, tones, result.dot) }
+
   // A rough dot is enough to tell which tones belong to which letter. It's then known what each
   // tone was meant to be, which gives a better measure.
   rough = rough_dot(meant, tones)
   made_out = match_up(meant, tones, rough).filter(attempt => attempt.verdict != :wrong)
   runs = made_out.map(attempt => Run { tones: attempt.tones, marks: attempt.letter.marks() })
   dot = reading.measure_dot(runs) else rough
-  Review { tones, dot, attempts: match_up(meant, tones, dot) }
+  attempts = match_up(meant, tones, dot)
+  proof flags_are_mistimed(attempts, dot)
+  Review { tones, dot, attempts }
 }
 
 // This also works partway through a group.
@@ -75,14 +92,29 @@ data Match { cost: Int, attempts: List<Attempt> }
 // Shares the tones out among the letters, in the way that needs the fewest mistakes to explain. So
 // a dropped or extra stroke spoils only its own letter.
 fn match_up(meant: [Letter], tones: [Tone], dot: Dot) -> List<Attempt> {
+  proved require not meant.is_empty()
+  claim is_shared_out(result, meant, tones, dot)
+
   // This has the best match of the letters so far to each number of tones.
   var best: List<Match> = [Match { cost: 0, attempts: [] }]
-  for letter in meant {
+  for done, letter in meant {
+    invariant best.size == (if done == 0 { 1 } else { tones.size + 1 })
+    invariant every used, way in best {
+      is_shared_out(way.attempts, meant[..done], tones[..used], dot)
+    }
+
     best = List.filled_by(tones.size + 1, to => {
       ways = List.filled_by(
         min(to + 1, best.size),
         from => best[from].plus(letter, tones[from..to], dot),
       )
+      prove every from, way in ways {
+        is_shared_out(way.attempts, meant[..done + 1], tones[..to], dot)
+      } by {
+        added = way.attempts[way.attempts.size - 1]
+        sharing_grows(best[from].attempts, added, meant[..done], tones[..from], dot)
+      }
+
       ways.min_by(way => way.cost) else panic("a letter can always start at the first tone")
     })
   }
@@ -95,6 +127,12 @@ const fault_cost = 4
 const wrong_letter_cost = 6
 
 fn Match.plus(self, letter: Letter, tones: [Tone], dot: Dot) -> Match {
+  claim result.attempts.last() is some(added)
+    and result.attempts == @attempts + [added]
+    and added.letter == letter
+    and added.tones == tones
+    and is_judged(added, @attempts, dot)
+
   start = @attempts.sum(attempt => attempt.tones.size)
   previous = @attempts.last_where(attempt => not attempt.tones.is_empty())?.letter
   joins = fusion(previous, letter, tones, start, dot)
@@ -123,6 +161,10 @@ fn Match.plus(self, letter: Letter, tones: [Tone], dot: Dot) -> Match {
 }
 
 fn fusion(previous: Letter?, letter: Letter, tones: [Tone], start: Int, dot: Dot) -> List<Fault> {
+  claim every fault: Fault {
+    result.has(fault) == is_fusion(fault, previous, letter, tones, start, dot)
+  }
+
   before = previous else return []
   first = tones.first() else return []
   if is_long(first.gap, dot) { return [] }
@@ -130,8 +172,16 @@ fn fusion(previous: Letter?, letter: Letter, tones: [Tone], start: Int, dot: Dot
 }
 
 fn splits_in(letter: Letter, tones: [Tone], start: Int, dot: Dot) -> List<Fault> {
+  claim every fault: Fault {
+    result.has(fault) == is_split(fault, letter, tones, start, dot)
+  }
+
   var faults = List<Fault>()
   for i, tone in tones {
+    invariant every fault: Fault {
+      faults.has(fault) == (fault.at < start + i and is_split(fault, letter, tones, start, dot))
+    }
+
     if i > 0 and is_long(tone.gap, dot) {
       faults.push(Fault { rhythm: :split(letter), at: start + i, ms: tone.gap })
     }
@@ -142,12 +192,28 @@ fn splits_in(letter: Letter, tones: [Tone], start: Int, dot: Dot) -> List<Fault>
 
 // Gives none if the tones aren't this letter's strokes at all.
 fn mistimed_marks(letter: Letter, tones: [Tone], start: Int, dot: Dot) -> List<Fault>? {
+  claim (result is not none) == has_right_strokes(letter, tones, dot)
+  claim if result is some(found) {
+    every fault: Fault {
+      found.has(fault) == is_bad_mark(fault, letter, tones, start, dot)
+    }
+  }
+
   if tones.size != letter.code.size { return none }
   var faults = List<Fault>()
   for i, mark in letter.marks() {
+    invariant every fault: Fault {
+      faults.has(fault) == (fault.at < start + i and is_bad_mark(fault, letter, tones, start, dot))
+    }
+
     if mark_of(tones[i], dot) == mark { continue }
     rhythm: Rhythm = if mark == :dot { :long_dot(letter) } else { :short_dash(letter) }
     faults.push(Fault { rhythm, at: start + i, ms: tones[i].length })
+  }
+
+  prove every i, tone in tones {
+    rhythm: Rhythm = if letter.code[i] == '.' { :long_dot(letter) } else { :short_dash(letter) }
+    if (letter.code[i] == '.') == (tone.length >= 2 * dot) { faults.any(it => it.rhythm == rhythm) }
   }
 
   // A hand isn't both heavy and light within one letter, so that's a slip of memory, as R for K.
