@@ -1,3 +1,4 @@
+import random
 import ./helpers { HumanDot, letters, sketch_of, tapped, wobbled }
 
 fn reviewed(meant: Str, sketch: Str) -> Review { review(letters(meant), tapped(sketch)) }
@@ -87,4 +88,47 @@ test "any tapping is shared out whole, and is clean just when it reads as meant"
   sent = review(letters(meant), tones)
   expect sent.attempts.flat_map(attempt => attempt.tones) == tones
   expect sent.is_clean() == (sent.read_as() == meant)
+}
+
+// The claims hold for whichever dot is measured, and however the tones are shared out. These tests
+// are of those two choices.
+test "a perfect sending of any two letters is clean, and has exactly its own speed" {
+  (first, dot) = (Letter.all[each(0..36)], each(40, 113, 300))
+  for second in Letter.all {
+    sent = review([first, second], tapped(sketch_of([first, second]), dot: dot))
+    expect sent.is_clean() and sent.dot == dot
+  }
+}
+
+test "in a full round at any speed, a fault starts at exactly two dots" (
+  meant: [Letter; 6],
+  dot: HumanDot,
+  place: u8,
+  in_gap: Bool,
+) {
+  perfect = tapped(sketch_of(meant), dot: dot)
+  at = 1 + Int(place) % (perfect.size - 1)
+  should_be_long = (if in_gap { perfect[at].gap } else { perfect[at].length }) > dot
+  for ms in [2 * dot - 1, 2 * dot] {
+    var tones = copy perfect
+    if in_gap { tones[at].gap = ms } else { tones[at].length = ms }
+    sent = review(meant, tones)
+    expect sent.dot == dot
+    if (ms == 2 * dot) == should_be_long {
+      expect sent.is_clean()
+    } else {
+      expect sent.faults().map(it => (it.at, it.ms, it.rhythm.is_in_gap())) == [(at, ms, in_gap)]
+    }
+  }
+}
+
+test "flags run from left to right, and no tone or gap has two" (meant: [Letter; 4], seed: u32) {
+  var rng = random.new(seed)
+  tones = List.filled_by(morse.count_marks(meant), _ => Tone {
+    gap: rng.between(50, 400),
+    length: rng.between(50, 400),
+  })
+
+  places = review(meant, tones).faults().map(it => (it.at, not it.rhythm.is_in_gap()))
+  expect every i in 1..places.size { places[i - 1] < places[i] }
 }
