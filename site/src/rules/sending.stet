@@ -70,7 +70,7 @@ pub fn review(meant: [Letter], tones: [Tone]) -> Review {
   // A rough dot is enough to tell which tones belong to which letter. It's then known what each
   // tone was meant to be, which gives a better measure.
   rough = rough_dot(meant, tones)
-  made_out = match_up(meant, tones, rough).filter(attempt => attempt.verdict != :wrong)
+  made_out = make_out(meant, tones, rough)
   runs = made_out.map(attempt => Run { tones: attempt.tones, marks: attempt.letter.marks() })
   dot = reading.measure_dot(runs) else rough
   attempts = match_up(meant, tones, dot)
@@ -78,13 +78,30 @@ pub fn review(meant: [Letter], tones: [Tone]) -> Review {
   Review { tones, dot, attempts }
 }
 
+// The letters whose strokes were all there.
+fn make_out(meant: [Letter], tones: [Tone], rough: Dot) -> List<Attempt> {
+  proved require not meant.is_empty()
+
+  made_out = match_up(meant, tones, rough).filter(attempt => attempt.verdict != :wrong)
+  if not made_out.is_empty() { return made_out }
+
+  // Dashes alone, with open gaps, sound like slow dots to someone who doesn't know what was meant.
+  as_meant = match_up(meant, tones, implied_dot(meant, tones))
+  if as_meant.all(attempt => attempt.verdict != :wrong) { as_meant } else { [] }
+}
+
 // This also works partway through a group.
 pub fn rough_dot(meant: [Letter], tones: [Tone]) -> Dot {
+  reading.guess_dot(tones, implied_dot(meant, tones))
+}
+
+// Her dot, if each tone was the stroke that belongs in its place.
+fn implied_dot(meant: [Letter], tones: [Tone]) -> Dot {
   marks = meant.flat_map(letter => letter.marks())
   count = min(marks.size, tones.size)
   sent_ms = tones[..count].sum(tone => tone.length)
   meant_dots = marks[..count].sum(mark => mark.dots)
-  reading.guess_dot(tones, max(sent_ms / max(meant_dots, 1), 1))
+  max(sent_ms / max(meant_dots, 1), 1)
 }
 
 data Match { cost: Int, attempts: List<Attempt> }

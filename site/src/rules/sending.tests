@@ -1,5 +1,5 @@
 import random
-import ./helpers { HumanDot, letters, sketch_of, tapped, wobbled }
+import ./helpers { Fist, HumanDot, letters, sketch_of, tapped, wobbled }
 
 fn reviewed(meant: Str, sketch: Str) -> Review { review(letters(meant), tapped(sketch)) }
 
@@ -131,4 +131,11 @@ test "flags run from left to right, and no tone or gap has two" (meant: [Letter;
 
   places = review(meant, tones).faults().map(it => (it.at, not it.rhythm.is_in_gap()))
   expect every i in 1..places.size { places[i - 1] < places[i] }
+}
+
+test "a round of dashes alone, with open gaps, isn't taken for a string of slow dots" {
+  steady = review(letters("MMMM"), Fist(100, 300, 175, 300).send("MMMM"))
+  expect steady.is_clean() and steady.read_as() == "MMMM"
+  expect reviewed("TTTTTM", "- - - - - - -").faults()
+    == [Fault { rhythm: :split(:m), at: 6, ms: 300 }]
 }
