@@ -30,6 +30,23 @@ pub fn Hand.usual_dot(self) -> Dot {
 }
 
 pub fn Hand.record(edit self, review: Review) {
+  // Each flag puts its rhythm into practice, and a rhythm stays while its count lasts.
+  claim every fault in review.faults() { @rhythms.any(it => it.what == fault.rhythm) }
+  claim every trouble in old @rhythms {
+    to_go(trouble, review.attempts) == 0 or @rhythms.any(it => it.what == trouble.what)
+  }
+
+  // Nothing else lists a rhythm, and each has just the count that it's due.
+  claim every trouble in @rhythms {
+    if review.faults().any(it => it.rhythm == trouble.what) {
+      trouble.passes_left == 3
+    } else {
+      (old @rhythms).any(
+        it => it.what == trouble.what and trouble.passes_left == to_go(it, review.attempts)
+      )
+    }
+  }
+
   @sendings += 1
   if review.is_clean() { @clean_sendings += 1 }
   if review.has_speed() { @dots.push(review.dot) }
@@ -46,10 +63,36 @@ pub fn Hand.record(edit self, review: Review) {
   }
 }
 
+// The good sendings that a rhythm still needs, after one in which it wasn't flagged.
+spec fn to_go(before: Trouble<Rhythm>, attempts: [Attempt]) -> Int {
+  before.passes_left - (if was_sent(before.what, attempts, attempts.size) { 1 } else { 0 })
+}
+
+// Whether the first `count` attempts have a rhythm's letters side by side, with the right strokes.
+spec fn was_sent(rhythm: Rhythm, attempts: [Attempt], count: Int) -> Bool {
+  any i in 0..count {
+    match rhythm {
+      :fused(first, second) =>
+        is_made_out(first, attempts, i - 1) and is_made_out(second, attempts, i)
+      :split(letter) | :long_dot(letter) | :short_dash(letter) => is_made_out(letter, attempts, i)
+    }
+  }
+}
+
+spec fn is_made_out(letter: Letter, attempts: [Attempt], i: Int) -> Bool {
+  0 <= i < attempts.size and attempts[i].letter == letter and attempts[i].verdict != :wrong
+}
+
 // A wrong letter says nothing about her rhythm, for better or worse.
 fn rhythms_tried(attempts: [Attempt]) -> List<Rhythm> {
+  claim every rhythm: Rhythm {
+    result.has(rhythm) == was_sent(rhythm, attempts, attempts.size)
+  }
+
   var tried = List<Rhythm>()
   for i, attempt in attempts {
+    invariant every rhythm: Rhythm { tried.has(rhythm) == was_sent(rhythm, attempts, i) }
+
     if attempt.verdict == :wrong { continue }
     letter = attempt.letter
     tried.extend([:split(letter), :long_dot(letter), :short_dash(letter)])

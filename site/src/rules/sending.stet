@@ -35,6 +35,10 @@ pub fn Review.faults(self) -> List<Fault> { @attempts.flat_map(attempt => attemp
 
 // Each is listed once, in the order that they first went wrong.
 pub fn Review.faulty_rhythms(self) -> List<Rhythm> {
+  claim every rhythm: Rhythm {
+    result.has(rhythm) == @faults().any(it => it.rhythm == rhythm)
+  }
+
   var rhythms = List<Rhythm>()
   for fault in @faults() {
     if not rhythms.has(fault.rhythm) { rhythms.push(fault.rhythm) }
