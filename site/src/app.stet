@@ -5,15 +5,36 @@ import widgets/tabs
 import widgets/tooltips
 import ./keying
 import ./round
+import ./rules/ear { Ear }
 import ./saved
 import ./scratch
 import ./screens { Screen }
 import ./speaker { Speaker, WebAudio }
 import ./views/free_key { FreeKey }
+import ./views/listen { CopyForm }
 import ./views/logbook { Logbook }
 import ./views/practice { Practice }
 
 with Speaker = WebAudio {}
+
+// Only the form for her copy scores her listening, so no keying, starting over or skipping does.
+claim never uses Ear.record except [saved.record_copy]
+claim never uses saved.record_copy except [round.check]
+claim never uses round.check except [CopyForm]
+
+// Her listening record is started afresh only by erasing it, once she has agreed to that.
+claim never uses Ear.new except [saved.erase_progress, saved.progress_slot]
+claim before saved.erase_progress() { dialog.confirm returned true }
+
+// There's no other way to change what's saved.
+claim never uses Storage.set except [
+  saved.record_copy,
+  saved.record_sending,
+  saved.erase_progress,
+  saved.set_speed,
+  saved.set_pitch,
+  saved.set_volume,
+]
 
 // While the Morse key shows, the space bar belongs to it, wherever the focus is.
 fn key_down(event: KeyEvent) {

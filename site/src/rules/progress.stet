@@ -7,6 +7,9 @@ import ./morse { Letter }
 import ./sending { Review }
 
 pub type Progress { pub readonly ear: Ear, pub readonly hand: Hand }
+  // This covers any method that's added later.
+  claim every method except [record_copy] { identical(@ear, old @ear) }
+
 pub Progress is Json
 
 pub fn Progress.new() -> Progress { Progress { ear: Ear(), hand: Hand {} } }

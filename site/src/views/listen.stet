@@ -9,6 +9,8 @@ import ./parts { Code, KeyHint, PlayButton }
 import ./wording
 
 pub view CopyForm(drill: Drill) {
+  claim never uses round.check except [submit]
+
   var slip: Slip? = none
 
   fn replay() {

@@ -1,0 +1,101 @@
+// Whatever she does while sending, her listening record stays as it was, saved and on the screen.
+import json
+import test_tabs { BrowserTab, css, wait }
+import ./operator { FakeSpeaker, answer, heard, open_as, perfect, send }
+import ./rules/helpers { learner, letters }
+import ./rules/progress { Progress }
+import ./speaker { Speaker }
+
+with test_tabs, Speaker = FakeSpeaker {}
+
+fn stored(tab: BrowserTab) -> Progress {
+  json.decode<Progress>(tab.stored(:local, "progress") else panic("she has made a copy"))
+}
+
+fn listening_shown(tab: BrowserTab) -> List<Text> {
+  shown = tab.texts(css("aside .ear"))
+  expect not shown.is_empty()
+  shown
+}
+
+// Copies a group with a mix-up in it, so that there are points and a pair to lose. Returns the
+// group.
+fn reach_sending(tab: BrowserTab) -> Text {
+  tab.click("Start listening")
+  group = heard()
+  answer(tab, "{if group[..1] == "K" { "M" } else { "K" }}{group[1..]}")
+  group
+}
+
+type Move = send_well | send_fused | send_wrong | escape | start_over | done | pause | free_key
+
+fn make(tab: BrowserTab, move: Move, group: Str) {
+  match move {
+    :send_well => send(tab, perfect(group))
+    :send_fused => send(tab, perfect(group).map(tone => Tone { ..tone, gap: 100 }))
+    :send_wrong => send(tab, perfect("H"))
+    :escape => tab.press("escape")
+    :start_over => if tab.is_visible("Start over") { tab.click("Start over") }
+    :done => if tab.is_visible("Done") { tab.click("Done") }
+    :pause => wait(5s)
+    :free_key => {
+      tab.click("Free key")
+      send(tab, perfect("K"))
+      tab.press("escape")
+      tab.click("Practice")
+    }
+  }
+}
+
+test "no keying, starting over or moving on changes her listening record" {
+  set_time_limit(120s)
+  tab = open_as(learner(3))
+  tab.set_frame_rate(4)
+  group = reach_sending(tab)
+  (ear, shown) = (stored(tab).ear, listening_shown(tab))
+  expect ear.pairs.size == 1
+
+  // Over all the runs, each move comes straight after each other one.
+  first = Move.all[each(0..Move.all.size)]
+  for move in Move.all.flat_map(second => [first, second]) + [:escape] {
+    make(tab, move, group)
+    expect stored(tab).ear == ear and listening_shown(tab) == shown
+  }
+
+  tab.press_in("Morse key", "enter")
+  expect tab.is_visible("Your copy")
+  expect stored(tab).ear == ear and listening_shown(tab) == shown
+}
+
+test "a try that's started over and then skipped is recorded nowhere" {
+  tab = open_as(learner(3))
+  group = reach_sending(tab)
+  before = stored(tab)
+  make(tab, :send_wrong, group)
+  make(tab, each(Move.escape, Move.start_over), group)
+  wait(5s)
+  tab.click("Skip sending")
+  expect tab.is_visible("Your copy") and stored(tab) == before
+}
+
+test "a sending doesn't undo a copy that another tab saved while this one was frozen" {
+  tab = open_as(learner(3))
+  group = reach_sending(tab)
+  var elsewhere = stored(tab)
+  elsewhere.record_copy(copying.mark(letters("UUUU"), "UUUU"))
+  tab.store(:local, "progress", json.encode(elsewhere), is_heard: false)
+  make(tab, :send_fused, group)
+  tab.click("Done")
+  expect stored(tab).ear == elsewhere.ear and stored(tab).hand.sendings == 1
+}
+
+test "a sending doesn't undo a copy that there was no room to save" {
+  tab = open_as(learner(3))
+  tab.set_storage_full(true)
+  group = reach_sending(tab)
+  shown = listening_shown(tab)
+  tab.set_storage_full(each(true, false))
+  make(tab, :send_fused, group)
+  tab.click("Done")
+  expect listening_shown(tab) == shown and tab.count(css("#pairs .name")) == 1
+}
