@@ -9,6 +9,7 @@ import ./rules/ear { Ear }
 import ./saved
 import ./scratch
 import ./screens { Screen }
+import ./sound
 import ./speaker { Speaker, WebAudio }
 import ./views/free_key { FreeKey }
 import ./views/listen { CopyForm }
@@ -16,6 +17,9 @@ import ./views/logbook { Logbook }
 import ./views/practice { Practice }
 
 with Speaker = WebAudio {}
+
+// Apart from "Hear yours", all that's played goes through the timing claims.
+claim never uses Speaker.play except [sound.play, sound.play_back]
 
 // Only the form for her copy scores her listening, so no keying, starting over or skipping does.
 claim never uses Ear.record except [saved.record_copy]

@@ -1,6 +1,6 @@
 // What the page is playing. It plays one thing at a time.
 import ./rules/morse { Group }
-import ./rules/timing { Tone }
+import ./rules/timing { Speed, Tone }
 import ./saved
 import ./speaker { Speaker }
 
@@ -9,6 +9,11 @@ pub var playing: List<Group> = []
 pub var letters_begun = 0
 
 pub fn play(groups: [Group]) {
+  // The speaker gets just the tones that the timing claims are about.
+  claim before Speaker.play(played, _) {
+    any speed: Speed { played == timing.tones(groups, speed) }
+  }
+
   tones = timing.tones(groups, saved.settings.speed)
   Speaker.play(tones, saved.settings.voice)
   @playing = groups

@@ -23,6 +23,9 @@ pub fn next(progress: Progress, edit rng: Rng) -> Drill {
     every letter in group { progress.ear.knows(letter) }
   }
 
+  // There's always something to copy.
+  claim result.groups.size >= 1 and every group in result.groups { group.size >= 3 }
+
   focus = choose_focus(progress, edit rng)
   sizes = group_sizes(progress.ear.scores.size)
   focused = rng.below(sizes.size)
@@ -65,6 +68,7 @@ fn core_of(focus: Focus, edit rng: Rng) -> List<Letter> {
 
 fn group_around(core: [Letter], size: Int, heard: Ear, edit rng: Rng) -> Group {
   claim every letter in result { heard.knows(letter) }
+  claim result.size >= size
 
   var group = core.filter(letter => heard.knows(letter))
   while group.size < size {
