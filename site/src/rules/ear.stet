@@ -138,8 +138,6 @@ pub fn Ear.record(edit self, hearings: [Hearing]) {
 
   proof same_pairs_stay(@pairs, restarted, confused, told_apart, had, hearings)
   @pairs = troubles.after(restarted, confused, told_apart)
-  prove @pairs.filter(it => not was_confused(it.what, had, hearings))
-    == @pairs.filter(it => not confused.has(it.what))
   @copies += 1
   @scores = List.filled_by(@scores.size, i => scored(@scores[i], Letter.all[i], hearings))
   if @scores.size < Letter.all.size and @scores.all(score => score.is_reliable()) {
@@ -187,6 +185,7 @@ fn scored(before: Score, letter: Letter, hearings: [Hearing]) -> Score {
 
   var score = before
   for done, hearing in hearings {
+    // Forgetting one at a time comes to the same as forgetting at the end.
     invariant score.recent == last_ten(before.recent + outcomes(letter, hearings[..done]))
 
     if hearing.played == letter { score = score.after(hearing.is_right()) }

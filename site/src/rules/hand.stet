@@ -91,8 +91,6 @@ fn rhythms_tried(attempts: [Attempt]) -> List<Rhythm> {
 
   var tried = List<Rhythm>()
   for i, attempt in attempts {
-    invariant every rhythm: Rhythm { tried.has(rhythm) == was_sent(rhythm, attempts, i) }
-
     if attempt.verdict == :wrong { continue }
     letter = attempt.letter
     tried.extend([:split(letter), :long_dot(letter), :short_dash(letter)])

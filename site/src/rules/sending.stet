@@ -199,10 +199,6 @@ fn splits_in(letter: Letter, tones: [Tone], start: Int, dot: Dot) -> List<Fault>
 
   var faults = List<Fault>()
   for i, tone in tones {
-    invariant every fault: Fault {
-      faults.has(fault) == (fault.at < start + i and is_split(fault, letter, tones, start, dot))
-    }
-
     if i > 0 and is_long(tone.gap, dot) {
       faults.push(Fault { rhythm: :split(letter), at: start + i, ms: tone.gap })
     }

@@ -25,6 +25,7 @@ pub fn beats(groups: [Group]) -> List<Beat> {
 
   var all = List<Beat>(), pause = Pause.start
   for g, group in groups {
+    // At each of the three levels, what's done so far has been spelled out.
     invariant all == spelled_groups(groups[..g])
     invariant pause == (if g == 0 { Pause.start } else { Pause.word })
 

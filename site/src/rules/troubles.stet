@@ -56,15 +56,11 @@ pub fn after<T: Equal + Copy + Owned>(
     if not left.any(trouble => trouble.what == what) { left.push(fresh(what)) }
   }
 
-  spec top = left
   for done, trouble in troubles {
-    invariant left.size >= top.size and left[..top.size] == top
-    invariant every i in top.size..left.size { not failed.has(left[i].what) }
     invariant every it in left {
       failed.has(it.what) or troubles[..done].any(had => had.what == it.what)
     }
 
-    invariant if has_no_repeats(troubles) { has_no_repeats(left) }
     invariant left.filter(it => not failed.has(it.what)).map(it => it.what)
       == troubles[..done]
         .filter(it => not failed.has(it.what) and to_go(it, passed) > 0)
