@@ -20,7 +20,7 @@ pub fn Drill.starts_later_group(self, index: Int) -> Bool {
 pub fn next(progress: Progress, edit rng: Rng) -> Drill {
   // She's never asked for a letter that hasn't arrived.
   claim every group in result.groups {
-    every letter in group { progress.ear.knows(letter) }
+    every letter in group { Letter.all[..progress.ear.scores.size].has(letter) }
   }
 
   // There's always something to copy.

@@ -31,7 +31,13 @@ pub data Attempt { letter: Letter, tones: List<Tone>, verdict: Verdict, faults: 
 
 pub data Review { tones: List<Tone>, dot: Dot, attempts: List<Attempt> }
 
-pub fn Review.faults(self) -> List<Fault> { @attempts.flat_map(attempt => attempt.faults) }
+pub fn Review.faults(self) -> List<Fault> {
+  claim every fault: Fault {
+    result.has(fault) == @attempts.any(it => it.faults.has(fault))
+  }
+
+  @attempts.flat_map(attempt => attempt.faults)
+}
 
 // Each is listed once, in the order that they first went wrong.
 pub fn Review.faulty_rhythms(self) -> List<Rhythm> {
@@ -70,6 +76,11 @@ pub fn review(meant: [Letter], tones: [Tone]) -> Review {
 
   // She's never blamed for a tone or a gap that was well timed, or that she didn't send.
   claim every fault in result.faults() { is_mistimed(fault, tones, result.dot) }
+
+  // She's never told that she sent cleanly if there's a flag, or a stroke too many or too few.
+  claim if result.is_clean() {
+    result.faults().is_empty() and result.attempts.all(it => it.tones.size == it.letter.code.size)
+  }
 
   // A rough dot is enough to tell which tones belong to which letter. It's then known what each
   // tone was meant to be, which gives a better measure.
