@@ -139,3 +139,13 @@ test "a round of dashes alone, with open gaps, isn't taken for a string of slow 
   expect reviewed("TTTTTM", "- - - - - - -").faults()
     == [Fault { rhythm: :split(:m), at: 6, ms: 300 }]
 }
+
+test "a hand whose dots are all long is told so, and isn't blamed for its dashes or gaps" {
+  sent = review(letters("SURES"), Fist(220, 300, 100, 300).send("SURES"))
+  expect sent.faulty_rhythms() == letters("SURE").map(letter => Rhythm.long_dot(letter))
+}
+
+test "a hand that lingers between all its strokes is told so, and isn't blamed for its dashes" {
+  sent = review(letters("KKMK"), Fist(100, 300, each(300, 250), 1000).send("KKMK"))
+  expect sent.faulty_rhythms() == [:split(:k), :split(:m)]
+}
