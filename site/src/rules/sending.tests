@@ -149,3 +149,47 @@ test "a hand that lingers between all its strokes is told so, and isn't blamed f
   sent = review(letters("KKMK"), Fist(100, 300, each(300, 250), 1000).send("KKMK"))
   expect sent.faulty_rhythms() == [:split(:k), :split(:m)]
 }
+
+type Part = dots | dashes | inner_gaps | letter_gaps
+
+// From half a dot to six dots.
+type Tenths = Int where 5 <= it <= 60
+
+// Rounds of few letters often lean heavily to dots or to dashes.
+fn drawn_round(seed: u32) -> List<Letter> {
+  var rng = random.new(seed)
+  choices = rng.sample(Letter.all, rng.between(1, 6))
+  List.filled_by(rng.between(4, 6), _ => choices[rng.below(choices.size)])
+}
+
+test "a habit in one part of her sending moves neither her speed nor the blame" (
+  seed: u32,
+  dot: HumanDot,
+  tenths: Tenths,
+) {
+  (meant, habit) = (drawn_round(seed), dot * tenths / 10)
+  sketch = sketch_of(meant)
+  for part in Part.all {
+    // Tones of one kind are her only sign of speed, so a habit in them may be just another speed.
+    if part is :dots | :dashes and not (sketch.has('.') and sketch.has('-')) { continue }
+
+    var fist = Fist(dot, 3 * dot, dot, 3 * dot)
+    match part {
+      :dots => fist.dot = habit
+      :dashes => fist.dash = habit
+      :inner_gaps => fist.inside = habit
+      :letter_gaps => fist.letter = habit
+    }
+
+    tones = fist.tap(sketch)
+    var due = List<(Int, Bool)>()
+    for at, perfect in tapped(sketch, dot: dot) {
+      if (tones[at].gap >= 2 * dot) != (perfect.gap > dot) { due.push((at, true)) }
+      if (tones[at].length >= 2 * dot) != (perfect.length > dot) { due.push((at, false)) }
+    }
+
+    sent = review(meant, tones)
+    expect sent.dot == dot
+    expect sent.faults().map(it => (it.at, it.rhythm.is_in_gap())) == due
+  }
+}
