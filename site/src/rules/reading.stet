@@ -85,19 +85,57 @@ fn distance(ms: Int, ideal: Int) -> F64 {
   min(apart * apart, 2.0)
 }
 
-// Every tone, and every gap inside a letter, says how long her dot is. This averages the middle
-// half of those, so that a fault doesn't move the ruler that it's measured by.
-pub fn measure_dot(known: [Run]) -> Dot? {
-  var samples = List<Int>()
-  for run in known {
+// Every tone, and every gap inside a letter, says how long her dot is.
+fn measure_dot(found: [Run]) -> Dot? {
+  samples = samples_in(found)
+  typical(samples.dots + samples.dashes + samples.inner_gaps)
+}
+
+// Measures her dot when the marks are those that she meant, however they came out. Her dots, her
+// dashes and her gaps inside letters each give a measure, and the middle one is taken, so that a
+// habit in one of them doesn't move the ruler that it's judged by.
+pub fn own_dot(meant: [Run]) -> Dot? {
+  samples = samples_in(meant)
+  (by_dots, by_dashes) = (typical(samples.dots), typical(samples.dashes))
+  by_gaps = typical(samples.inner_gaps)
+  by_tones = try (by_dots else by_dashes)
+
+  // The gaps between letters stand in for a measure that's missing. But she may wait as long as she
+  // likes there, so they can't side with inner gaps that are only a little open.
+  has_one_mark = by_dots is none or by_dashes is none
+  if has_one_mark and by_gaps is some(gap) and by_tones <= gap < 2 * by_tones { return by_tones }
+
+  measures = [by_dots, by_dashes, by_gaps, typical(samples.letter_gaps)].filter_map(it => it)
+  if measures.size < 3 { by_tones } else { measures[..3].sorted()[1] }
+}
+
+// The length of a dot, going by each tone and gap.
+data Samples {
+  dots: List<Int> = [],
+  dashes: List<Int> = [],
+  inner_gaps: List<Int> = [],
+  letter_gaps: List<Int> = [],
+}
+
+fn samples_in(letters: [Run]) -> Samples {
+  var samples = Samples {}
+  for place, run in letters {
+    if place > 0 { samples.letter_gaps.push(run.tones[0].gap / 3) }
     for i, tone in run.tones {
-      samples.push(tone.length / run.marks[i].dots)
-      if i > 0 { samples.push(tone.gap) }
+      if i > 0 { samples.inner_gaps.push(tone.gap) }
+      match run.marks[i] {
+        :dot => samples.dots.push(tone.length)
+        :dash => samples.dashes.push(tone.length / 3)
+      }
     }
   }
 
+  samples
+}
+
+// The average of the middle half, which a stray fault doesn't move.
+fn typical(samples: [Int]) -> Dot? {
   if samples.is_empty() { return none }
-  samples.sort()
-  middle = samples[samples.size / 4..samples.size - samples.size / 4]
+  middle = samples.sorted()[samples.size / 4..samples.size - samples.size / 4]
   max(middle.sum() / middle.size, 1)
 }

@@ -87,22 +87,43 @@ pub fn review(meant: [Letter], tones: [Tone]) -> Review {
   rough = rough_dot(meant, tones)
   made_out = make_out(meant, tones, rough)
   runs = made_out.map(attempt => Run { tones: attempt.tones, marks: attempt.letter.marks() })
-  dot = reading.measure_dot(runs) else rough
-  attempts = match_up(meant, tones, dot)
+  dot = reading.own_dot(runs) else rough
+  attempts = match_up(meant, tones, dot).attempts
   proof flags_are_mistimed(attempts, dot)
   Review { tones, dot, attempts }
 }
 
-// The letters whose strokes were all there.
+// The letters whose strokes were all there. Dashes with open gaps sound like slow dots to someone
+// who doesn't know what was meant, so the dot that the round's letters imply comes first. If that
+// misreads a tone, it's kept unless `rough` needs fewer mistakes to explain the sending.
 fn make_out(meant: [Letter], tones: [Tone], rough: Dot) -> List<Attempt> {
   proved require not meant.is_empty()
 
-  made_out = match_up(meant, tones, rough).filter(attempt => attempt.verdict != :wrong)
-  if not made_out.is_empty() { return made_out }
+  as_meant = match_up(meant, tones, reading.own_dot(in_place(meant, tones)) else rough)
+  if as_meant.attempts.all(attempt => attempt.has_true_marks()) { return as_meant.attempts }
 
-  // Dashes alone, with open gaps, sound like slow dots to someone who doesn't know what was meant.
-  as_meant = match_up(meant, tones, implied_dot(meant, tones))
-  if as_meant.all(attempt => attempt.verdict != :wrong) { as_meant } else { [] }
+  as_heard = match_up(meant, tones, rough)
+  best = if as_heard.cost < as_meant.cost { as_heard } else { as_meant }
+  best.attempts.filter(attempt => attempt.verdict != :wrong)
+}
+
+fn Attempt.has_true_marks(self) -> Bool {
+  @verdict != :wrong and @faults.all(fault => fault.rhythm.is_in_gap())
+}
+
+// Takes each tone for the stroke that belongs in its place.
+fn in_place(meant: [Letter], tones: [Tone]) -> List<Run> {
+  var runs = List<Run>(), from = 0
+  for letter in meant {
+    to = min(from + letter.code.size, tones.size)
+    if from < to {
+      runs.push(Run { tones: tones[from..to], marks: letter.marks()[..to - from] })
+    }
+
+    from = to
+  }
+
+  runs
 }
 
 // This also works partway through a group.
@@ -123,9 +144,9 @@ data Match { cost: Int, attempts: List<Attempt> }
 
 // Shares the tones out among the letters, in the way that needs the fewest mistakes to explain. So
 // a dropped or extra stroke spoils only its own letter.
-fn match_up(meant: [Letter], tones: [Tone], dot: Dot) -> List<Attempt> {
+fn match_up(meant: [Letter], tones: [Tone], dot: Dot) -> Match {
   proved require not meant.is_empty()
-  claim is_shared_out(result, meant, tones, dot)
+  claim is_shared_out(result.attempts, meant, tones, dot)
 
   // This has the best match of the letters so far to each number of tones.
   var best: List<Match> = [Match { cost: 0, attempts: [] }]
@@ -151,7 +172,7 @@ fn match_up(meant: [Letter], tones: [Tone], dot: Dot) -> List<Attempt> {
     })
   }
 
-  best[tones.size].attempts
+  best[tones.size]
 }
 
 // Two timing faults cost more than a wrong letter, so that MK for KM counts as wrong letters.
