@@ -193,3 +193,8 @@ test "a habit in one part of her sending moves neither her speed nor the blame" 
     expect sent.faults().map(it => (it.at, it.rhythm.is_in_gap())) == due
   }
 }
+
+test "a try that she ends early isn't taken for later letters, badly timed" {
+  expect verdicts("RKENK", ".-.") == [:clean, :wrong, :wrong, :wrong, :wrong]
+  expect reviewed("KMMK", "-.").faults().is_empty()
+}
