@@ -198,3 +198,22 @@ test "a try that she ends early isn't taken for later letters, badly timed" {
   expect verdicts("RKENK", ".-.") == [:clean, :wrong, :wrong, :wrong, :wrong]
   expect reviewed("KMMK", "-.").faults().is_empty()
 }
+
+test "perfect timing is never flagged, whatever she leaves out and wherever she stops" (
+  seed: u32,
+  dot: HumanDot,
+  is_skipped: [Bool; 6],
+) {
+  meant = drawn_round(seed)
+  var sent = List<Letter>()
+  for i, letter in meant {
+    if not is_skipped[i] { sent.push(letter) }
+  }
+
+  tones = tapped(sketch_of(sent), dot: dot)
+  for count in 1..=tones.size {
+    // Tones of one length may be a bad try at a letter that she skipped, as S is a split O.
+    if sent != meant and tones[..count].all(tone => tone.length == tones[0].length) { continue }
+    expect review(meant, tones[..count]).faults().is_empty()
+  }
+}
