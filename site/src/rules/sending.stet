@@ -84,8 +84,8 @@ pub fn review(meant: [Letter], tones: [Tone]) -> Review {
 
   // A rough dot is enough to tell which tones belong to which letter. It's then known what each
   // tone was meant to be, which gives a better measure.
-  rough = rough_dot(meant, tones)
-  made_out = make_out(meant, tones, rough)
+  rough = likely_dot(meant, tones)
+  made_out = match_up(meant, tones, rough).attempts.filter(attempt => attempt.verdict != :wrong)
   runs = made_out.map(attempt => Run { tones: attempt.tones, marks: attempt.letter.marks() })
   dot = reading.own_dot(runs) else rough
   attempts = match_up(meant, tones, dot).attempts
@@ -93,26 +93,30 @@ pub fn review(meant: [Letter], tones: [Tone]) -> Review {
   Review { tones, dot, attempts }
 }
 
-// The letters whose strokes were all there. Dashes with open gaps sound like slow dots to someone
-// who doesn't know what was meant, so the dot that the round's letters imply comes first. If that
-// misreads a tone, it's kept unless `rough` needs fewer mistakes to explain the sending.
-fn make_out(meant: [Letter], tones: [Tone], rough: Dot) -> List<Attempt> {
+// Dashes with open gaps sound like slow dots to someone who doesn't know what was meant, so the dot
+// that the round's letters imply comes before a guess.
+fn likely_dot(meant: [Letter], tones: [Tone]) -> Dot {
   proved require not meant.is_empty()
 
-  as_meant = match_up(meant, tones, reading.own_dot(in_place(meant, tones)) else rough)
-  if as_meant.attempts.all(attempt => attempt.has_true_marks()) { return as_meant.attempts }
+  implied = implied_dot(meant, tones)
+  as_meant = match_up(meant, tones, implied)
+  faults = as_meant.attempts.flat_map(attempt => attempt.faults)
+  is_whole = as_meant.attempts.all(attempt => attempt.verdict != :wrong)
+  if is_whole and faults.all(fault => fault.rhythm.is_in_gap()) { return implied }
 
-  as_heard = match_up(meant, tones, rough)
-  best = if as_heard.cost < as_meant.cost { as_heard } else { as_meant }
-  best.attempts.filter(attempt => attempt.verdict != :wrong)
+  // With too few tones or too many, they may not be in their places.
+  guess = rough_dot(meant, tones)
+  if tones.size != morse.count_marks(meant) and not faults.is_empty() { return guess }
+  if match_up(meant, tones, guess).cost < as_meant.cost { guess } else { implied }
 }
 
-fn Attempt.has_true_marks(self) -> Bool {
-  @verdict != :wrong and @faults.all(fault => fault.rhythm.is_in_gap())
+// This also works partway through a group.
+pub fn rough_dot(meant: [Letter], tones: [Tone]) -> Dot {
+  reading.guess_dot(tones, implied_dot(meant, tones))
 }
 
-// Takes each tone for the stroke that belongs in its place.
-fn in_place(meant: [Letter], tones: [Tone]) -> List<Run> {
+// Her dot, if each tone was the stroke that belongs in its place.
+fn implied_dot(meant: [Letter], tones: [Tone]) -> Dot {
   var runs = List<Run>(), from = 0
   for letter in meant {
     to = min(from + letter.code.size, tones.size)
@@ -123,21 +127,8 @@ fn in_place(meant: [Letter], tones: [Tone]) -> List<Run> {
     from = to
   }
 
-  runs
-}
-
-// This also works partway through a group.
-pub fn rough_dot(meant: [Letter], tones: [Tone]) -> Dot {
-  reading.guess_dot(tones, implied_dot(meant, tones))
-}
-
-// Her dot, if each tone was the stroke that belongs in its place.
-fn implied_dot(meant: [Letter], tones: [Tone]) -> Dot {
-  marks = meant.flat_map(letter => letter.marks())
-  count = min(marks.size, tones.size)
-  sent_ms = tones[..count].sum(tone => tone.length)
-  meant_dots = marks[..count].sum(mark => mark.dots)
-  max(sent_ms / max(meant_dots, 1), 1)
+  // With no tones, any dot will do.
+  reading.own_dot(runs) else 1
 }
 
 data Match { cost: Int, attempts: List<Attempt> }
@@ -159,7 +150,7 @@ fn match_up(meant: [Letter], tones: [Tone], dot: Dot) -> Match {
     best = List.filled_by(tones.size + 1, to => {
       ways = List.filled_by(
         min(to + 1, best.size),
-        from => best[from].plus(letter, tones[from..to], dot),
+        from => best[from].plus(letter, tones[from..to], dot, to == tones.size),
       )
       prove every from, way in ways {
         is_shared_out(way.attempts, meant[..done + 1], tones[..to], dot)
@@ -179,7 +170,18 @@ fn match_up(meant: [Letter], tones: [Tone], dot: Dot) -> Match {
 const fault_cost = 4
 const wrong_letter_cost = 6
 
-fn Match.plus(self, letter: Letter, tones: [Tone], dot: Dot) -> Match {
+// This is less than a fault, or one good letter would be cut up to stand for two missing ones.
+const left_out_cost = 3
+
+// A letter that she stopped in the middle of costs only its missing strokes.
+fn cost_of_wrong(letter: Letter, tones: [Tone], dot: Dot, ends_sending: Bool) -> Int {
+  surplus = (tones.size - letter.code.size).abs()
+  if tones.is_empty() { return left_out_cost + surplus }
+  is_begun = letter.marks().starts_with(tones.map(tone => mark_of(tone, dot)))
+  if ends_sending and is_begun { surplus } else { wrong_letter_cost + surplus }
+}
+
+fn Match.plus(self, letter: Letter, tones: [Tone], dot: Dot, ends_sending: Bool) -> Match {
   claim result.attempts.last() is some(added)
     and result.attempts == @attempts + [added]
     and added.letter == letter
@@ -194,9 +196,8 @@ fn Match.plus(self, letter: Letter, tones: [Tone], dot: Dot) -> Match {
 
   marks = mistimed_marks(letter, tones, start, dot) else {
     wrong = Attempt { letter, tones, verdict: :wrong, faults: joins }
-    surplus = (tones.size - letter.code.size).abs()
     return Match {
-      cost: @cost + gap_cost + wrong_letter_cost + surplus,
+      cost: @cost + gap_cost + cost_of_wrong(letter, tones, dot, ends_sending),
       attempts: @attempts + [wrong],
     }
   }

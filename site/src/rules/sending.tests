@@ -197,6 +197,7 @@ test "a habit in one part of her sending moves neither her speed nor the blame" 
 test "a try that she ends early isn't taken for later letters, badly timed" {
   expect verdicts("RKENK", ".-.") == [:clean, :wrong, :wrong, :wrong, :wrong]
   expect reviewed("KMMK", "-.").faults().is_empty()
+  expect reviewed("MT73", "...-").faults().is_empty()
 }
 
 test "perfect timing is never flagged, whatever she leaves out and wherever she stops" (
