@@ -1,5 +1,6 @@
 import test_tabs { BrowserTab, css, open_tab, wait }
 import ../operator { FakeSpeaker, copy_first, perfect, send }
+import ../rules/helpers { Fist }
 import ../speaker { Speaker }
 
 with test_tabs, Speaker = FakeSpeaker {}
@@ -114,4 +115,17 @@ test "a try doesn't end while the key is down" {
   tab.key_down("space")
   wait(5s)
   expect tab.is_visible("Done")
+}
+
+test "the tape that's inked as she sends reads a steady MMMM right" {
+  tab = open_tab("/")
+  var group = copy_first(tab)
+  while group != "MMMM" {
+    tab.press("enter")
+    group = operator.heard()
+    operator.answer(tab, group.replace("M", "?"))
+  }
+
+  send(tab, Fist(100, 300, 175, 300).send(group))
+  expect on_tape(tab) == "You: M M M M"
 }
