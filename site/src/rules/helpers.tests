@@ -1,4 +1,4 @@
-import random
+import random { Rng }
 import ./morse { Group, Letter }
 import ./copying { Hearing }
 import ./progress { Progress }
@@ -45,6 +45,23 @@ pub fn tapped(sketch: Str, dot: Int = 100) -> List<Tone> {
 
 // From 30 words a minute down to 4.
 pub type HumanDot = Int where 40 <= it <= 300
+
+// Half of these are at an end of the range, where readings are hardest to tell apart.
+fn pick(edit rng: Rng, low: Int, high: Int) -> Int {
+  match rng.below(4) {
+    0 => low
+    1 => high
+    else => rng.between(low, high)
+  }
+}
+
+pub fn steady_fist(edit rng: Rng) -> Fist {
+  dot = pick(edit rng, 40, 300)
+  dash = pick(edit rng, 3 * dot, 4 * dot)
+  inside = pick(edit rng, (dot + 1) / 2, 7 * dot / 4)
+  letter = pick(edit rng, 3 * dot, 5 * dot)
+  Fist { dot, dash, inside, letter, word: pick(edit rng, 10 * dot, 60 * dot) }
+}
 
 // The tones from an unsteady hand, which is out by nearly a fifth on every tone and gap. Any more,
 // and a quick gap between slow letters could truly be under two of their dots.

@@ -1,5 +1,5 @@
 import random
-import ./helpers { Fist, HumanDot, letters, sketch_of, tapped, wobbled }
+import ./helpers { Fist, HumanDot, letters, sketch_of, steady_fist, tapped, wobbled }
 
 fn reviewed(meant: Str, sketch: Str) -> Review { review(letters(meant), tapped(sketch)) }
 
@@ -217,4 +217,18 @@ test "perfect timing is never flagged, whatever she leaves out and wherever she 
     if sent != meant and tones[..count].all(tone => tone.length == tones[0].length) { continue }
     expect review(meant, tones[..count]).faults().is_empty()
   }
+}
+
+test "a steady hand that's sending the round is read right after every tone" (seed: u32) {
+  var rng = random.new(seed)
+  (meant, fist) = (drawn_round(seed), steady_fist(edit rng))
+  (tones, perfect) = (fist.tap(sketch_of(meant)), tapped(sketch_of(meant)))
+  for count in 1..=tones.size {
+    so_far = reading.text_of(reading.runs(perfect[..count], 100))
+    expect review(meant, tones[..count]).read_as() == so_far
+  }
+}
+
+test "the start of a letter isn't read as later letters at another speed" {
+  expect review(letters("5TTT5"), Fist(100, 400, 175, 500).tap("...")).read_as() == "S"
 }

@@ -1,5 +1,5 @@
 import random { Rng }
-import ./helpers { Fist, HumanDot, tapped }
+import ./helpers { Fist, HumanDot, steady_fist, tapped }
 import ./morse { Letter }
 
 fn transcribed(tones: [Tone], usual: Dot = 120) -> Transcript {
@@ -44,23 +44,6 @@ test "steady dots stay dots, however tight or open their gaps" {
 
 test "three tones of 300 ms are TTT, at a beginner's usual speed" {
   expect transcribed(tapped("...", dot: 300)).message() == "TTT"
-}
-
-// Half of these are at an end of the range, where readings are hardest to tell apart.
-fn pick(edit rng: Rng, low: Int, high: Int) -> Int {
-  match rng.below(4) {
-    0 => low
-    1 => high
-    else => rng.between(low, high)
-  }
-}
-
-fn steady_fist(edit rng: Rng) -> Fist {
-  dot = pick(edit rng, 40, 300)
-  dash = pick(edit rng, 3 * dot, 4 * dot)
-  inside = pick(edit rng, (dot + 1) / 2, 7 * dot / 4)
-  letter = pick(edit rng, 3 * dot, 5 * dot)
-  Fist { dot, dash, inside, letter, word: pick(edit rng, 10 * dot, 60 * dot) }
 }
 
 // A sketch of a few short words that have only these signs, or of one long row of E's or T's.

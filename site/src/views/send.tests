@@ -1,6 +1,7 @@
+import random
 import test_tabs { BrowserTab, css, open_tab, wait }
-import ../operator { FakeSpeaker, copy_first, perfect, send }
-import ../rules/helpers { Fist }
+import ../operator { FakeSpeaker, answer, copy_first, heard, open_as, perfect, send }
+import ../rules/helpers { Fist, learner, wobbled }
 import ../speaker { Speaker }
 
 with test_tabs, Speaker = FakeSpeaker {}
@@ -122,10 +123,26 @@ test "the tape that's inked as she sends reads a steady MMMM right" {
   var group = copy_first(tab)
   while group != "MMMM" {
     tab.press("enter")
-    group = operator.heard()
-    operator.answer(tab, group.replace("M", "?"))
+    group = heard()
+    answer(tab, group.replace("M", "?"))
   }
 
   send(tab, Fist(100, 300, 175, 300).send(group))
   expect on_tape(tab) == "You: M M M M"
+}
+
+test "whatever her hand, the review reads what the tape had just shown her" {
+  set_time_limit(120s)
+  var rng = random.new(each(0..4))
+  tab = open_as(learner(7))
+  tab.set_frame_rate(4)
+  group = copy_first(tab)
+  for _ in 0..5 {
+    fist =
+      Fist(rng.between(50, 250), rng.between(150, 600), rng.between(50, 300), rng.between(150, 900))
+    send(tab, wobbled(fist.send(group), 0))
+    inked = on_tape(tab)
+    tab.press("enter")
+    expect tab.is_visible("Next group") and on_tape(tab) == inked
+  }
 }
