@@ -82,53 +82,56 @@ pub fn review(meant: [Letter], tones: [Tone]) -> Review {
     result.faults().is_empty() and result.attempts.all(it => it.tones.size == it.letter.code.size)
   }
 
-  // A rough dot is enough to tell which tones belong to which letter. It's then known what each
-  // tone was meant to be, which gives a better measure.
-  rough = likely_dot(meant, tones)
-  made_out = match_up(meant, tones, rough).attempts.filter(attempt => attempt.verdict != :wrong)
-  runs = made_out.map(attempt => Run { tones: attempt.tones, marks: attempt.letter.marks() })
-  dot = reading.own_dot(runs) else rough
+  dot = measure_dot(meant, tones)
   attempts = match_up(meant, tones, dot).attempts
   proof flags_are_mistimed(attempts, dot)
   Review { tones, dot, attempts }
 }
 
-// Dashes with open gaps sound like slow dots to someone who doesn't know what was meant, so the dot
-// that the round's letters imply comes before a guess.
-fn likely_dot(meant: [Letter], tones: [Tone]) -> Dot {
+// This also works partway through a round.
+pub fn measure_dot(meant: [Letter], tones: [Tone]) -> Dot {
+  require not meant.is_empty()
+
+  placed = in_place(meant, tones)
+  implied = reading.own_dot(placed) else 1  // With no tones, any dot will do.
+  if reading.runs(tones, implied) == placed { return implied }
+
+  // A rough dot is enough to tell which tones belong to which letter. It's then known what each
+  // tone was meant to be, which gives a better measure.
+  rough = rough_dot(meant, tones, implied)
+  made_out = match_up(meant, tones, rough).attempts.filter(attempt => attempt.verdict != :wrong)
+  runs = made_out.map(attempt => Run { tones: attempt.tones, marks: attempt.letter.marks() })
+  reading.own_dot(runs) else rough
+}
+
+// Chooses between the dot that the round's letters imply and a guess from the tones alone,
+// which can take dashes with open gaps for slow dots.
+fn rough_dot(meant: [Letter], tones: [Tone], implied: Dot) -> Dot {
   proved require not meant.is_empty()
 
-  implied = implied_dot(meant, tones)
+  // Faults in the gaps alone cast no doubt on the implied dot.
   as_meant = match_up(meant, tones, implied)
   faults = as_meant.attempts.flat_map(attempt => attempt.faults)
   is_whole = as_meant.attempts.all(attempt => attempt.verdict != :wrong)
   if is_whole and faults.all(fault => fault.rhythm.is_in_gap()) { return implied }
 
   // With too few tones or too many, they may not be in their places.
-  guess = rough_dot(meant, tones)
+  guess = reading.guess_dot(tones, implied)
   if tones.size != morse.count_marks(meant) and not faults.is_empty() { return guess }
   if match_up(meant, tones, guess).cost < as_meant.cost { guess } else { implied }
 }
 
-// This also works partway through a group.
-pub fn rough_dot(meant: [Letter], tones: [Tone]) -> Dot {
-  reading.guess_dot(tones, implied_dot(meant, tones))
-}
-
-// Her dot, if each tone was the stroke that belongs in its place.
-fn implied_dot(meant: [Letter], tones: [Tone]) -> Dot {
+// Takes each tone for the stroke that belongs in its place.
+fn in_place(meant: [Letter], tones: [Tone]) -> List<Run> {
   var runs = List<Run>(), from = 0
   for letter in meant {
     to = min(from + letter.code.size, tones.size)
-    if from < to {
-      runs.push(Run { tones: tones[from..to], marks: letter.marks()[..to - from] })
-    }
-
+    if from == to { break }
+    runs.push(Run { tones: tones[from..to], marks: letter.marks()[..to - from] })
     from = to
   }
 
-  // With no tones, any dot will do.
-  reading.own_dot(runs) else 1
+  runs
 }
 
 data Match { cost: Int, attempts: List<Attempt> }

@@ -57,7 +57,7 @@ view Sending(meant: List<Letter>) {
   live dot = if round.tapped.is_empty() {
     saved.hand.usual_dot()
   } else {
-    sending.rough_dot(meant, round.tapped)
+    sending.measure_dot(meant, round.tapped)
   }
 
   live inked = strip.lay_out(keying.with_held(round.tapped), @dot)
