@@ -146,3 +146,30 @@ test "whatever her hand, the review reads what the tape had just shown her" {
     expect tab.is_visible("Next group") and on_tape(tab) == inked
   }
 }
+
+test "starting over in the middle of a tone leaves nothing on the tape" {
+  tab = open_tab("/")
+  group = copy_first(tab)
+  send(tab, perfect("H"))
+  tab.key_down("space")
+  wait(300ms)
+  tab.press("escape")
+  tab.key_up("space")
+  wait(1s)
+  send(tab, perfect(group))
+  wait(5s)
+  expect tab.is_visible("Sent cleanly")
+}
+
+test "Done doesn't cut a try short in the middle of its last tone" {
+  tab = open_tab("/")
+  tones = perfect(copy_first(tab))
+  send(tab, tones[..tones.size - 1])
+  wait(100ms)
+  tab.key_down("space")
+  wait(300ms)
+  tab.click("Done")
+  tab.key_up("space")
+  wait(5s)
+  expect tab.is_visible("Sent cleanly")
+}
