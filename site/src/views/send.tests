@@ -173,3 +173,27 @@ test "Done doesn't cut a try short in the middle of its last tone" {
   wait(5s)
   expect tab.is_visible("Sent cleanly")
 }
+
+test "a tone that's under way stays or goes with those before it, whatever she presses" {
+  (screen, control, left) = each(
+    ("Practice", "enter", "You: K"),
+    ("Practice", "Done", "You: K"),
+    ("Practice", "escape", "You:"),
+    ("Practice", "Start over", "You:"),
+    ("Free key", "enter", "You: K"),
+    ("Free key", "escape", "You:"),
+    ("Free key", "Clear", "You:"),
+  )
+  tab = open_tab("/")
+  _ = copy_first(tab)
+  tab.click(screen)
+  before = tab.stored(:local, "progress")
+  send(tab, perfect("N"))
+  wait(100ms)
+  tab.key_down("space")
+  wait(300ms)
+  if control is "enter" | "escape" { tab.press(control) } else { tab.click(control) }
+  tab.key_up("space")
+  expect tab.name_of(css(`.tape [aria-label^="You"]`)).trim() == left
+  expect tab.stored(:local, "progress") == before
+}
