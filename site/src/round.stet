@@ -68,11 +68,14 @@ pub fn add_tone(tone: Tone) {
   if @tapped.size == most_tones { finish_sending() }
 }
 
-pub fn clear_sending() { @tapped = [] }
+pub fn clear_sending() {
+  keying.abandon()
+  @tapped = []
+}
 
 pub fn finish_sending() {
   :copied(current, _) = @stage else return
-  if @tapped.is_empty() { return }
+  if @tapped.is_empty() or keying.held is not none { return }
   found = sending.review(current.letters(), @tapped)
   saved.record_sending(found)
   @review = found

@@ -1,4 +1,5 @@
 // What she has sent on the free key. It's neither scored nor saved.
+import ./keying
 import ./rules/timing { Tone }
 import ./rules/transcript { Transcript }
 import ./saved
@@ -11,4 +12,7 @@ pub fn add_tone(tone: Tone) {
   @sent.add(tone)
 }
 
-pub fn clear() { @sent = Transcript(saved.hand.usual_dot()) }
+pub fn clear() {
+  keying.abandon()
+  @sent = Transcript(saved.hand.usual_dot())
+}
