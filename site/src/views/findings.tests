@@ -83,3 +83,11 @@ test "tapping that never stops is reviewed after forty tones" {
   send(tab, perfect("55555555"))
   expect tab.is_visible("Next group")
 }
+
+test "no speed is shown for a try in which no letter was made out" {
+  tab = open_as(Progress())
+  _ = copy_first(tab)
+  send(tab, perfect("E"))
+  tab.press("enter")
+  expect tab.is_visible("Next group") and tab.texts(css(".speed")) == []
+}
