@@ -21,10 +21,12 @@ pub view MarkedTapes(meant: List<Letter>, review: Review) {
       <Icon name={icons.hand}/>
       if review.is_clean() { "Sent cleanly" } else { "That read as {review.read_as()}" }
     </h2>
-    <span class="speed">
-      <b>"{reading.words_a_minute(review.dot)} wpm"</b>
-      <span class="wide-only">", with a dot of {review.dot} ms"</span>
-    </span>
+    if review.has_speed() {
+      <span class="speed">
+        <b>"{reading.words_a_minute(review.dot)} wpm"</b>
+        <span class="wide-only">", with a dot of {review.dot} ms"</span>
+      </span>
+    }
   </header>
   <div class="tapes">
     <Tape name="Model" strip={strip.model(meant)} dots_across={@dots_across}/>
