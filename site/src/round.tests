@@ -99,3 +99,19 @@ test "a sending doesn't undo a copy that there was no room to save" {
   tab.click("Done")
   expect listening_shown(tab) == shown and tab.count(css("#pairs .name")) == 1
 }
+
+test "a round ends if another tab erased its letters and began again while this one slept" {
+  tab = open_as(learner(30))
+  _ = reach_sending(tab)
+  tab.store(:local, "progress", json.encode(learner(2)))
+  expect tab.is_visible("Start listening")
+}
+
+test "a sending of letters that were erased unbeknown to this tab lists no rhythms" {
+  tab = open_as(learner(30))
+  group = reach_sending(tab)
+  tab.store(:local, "progress", json.encode(learner(2)), is_heard: false)
+  make(tab, :send_fused, group)
+  tab.click("Done")
+  expect tab.texts(css("#rhythms .name")) == []
+}
