@@ -3,7 +3,7 @@ import random
 import ./keying
 import ./rules/copying { Hearing, Slip }
 import ./rules/drill { Drill }
-import ./rules/morse
+import ./rules/morse { Letter }
 import ./rules/sending { Review }
 import ./rules/timing { Tone }
 import ./saved
@@ -16,6 +16,11 @@ pub type Stage = resting | copying(Drill) | copied(Drill, List<Hearing>)
 
 pub var stage = Stage.resting
 pub var answer = ""
+
+live letters = match @stage {
+  :resting => List<Letter>()
+  :copying(current) | :copied(current, _) => current.letters()
+}
 
 // The tones of the try that she's in the middle of, and the review of the one that she has
 // finished.
@@ -56,7 +61,7 @@ pub fn move_on() {
 
 // Another tab may erase her progress, and with it the letters of this round.
 task rest_if_erased {
-  run while saved.ear.copies == 0
+  run while saved.ear.copies == 0 or not @letters.all(letter => saved.ear.knows(letter))
 
   rest()
 }

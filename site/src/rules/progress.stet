@@ -25,7 +25,13 @@ pub fn Progress.record_sending(edit self, review: Review) {
   // However she sends, her listening scores, her letters and her pairs stay as they were.
   claim identical(@ear, old @ear)
 
-  @hand.record(review)
+  // Every try at her own letters counts.
+  claim if review.attempts.all(it => Int(it.letter) < @ear.scores.size) {
+    @hand.sendings == old @hand.sendings + 1
+  }
+
+  // Another tab may have erased the round's letters. No later round could clear their rhythms.
+  if review.attempts.all(attempt => @ear.knows(attempt.letter)) { @hand.record(review) }
 }
 
 // A mix-up is never overlooked, dropped early or held against her for good, whatever her record.
