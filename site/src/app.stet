@@ -15,11 +15,13 @@ import ./views/free_key { FreeKey }
 import ./views/listen { CopyForm }
 import ./views/logbook { Logbook }
 import ./views/practice { Practice }
+import ./views/send { SendPanel }
 
 with Speaker = WebAudio {}
 
 // Apart from "Hear yours", all that's played goes through the timing claims.
 claim never uses Speaker.play except [sound.play, sound.play_back]
+claim never uses sound.play_back except [SendPanel]
 
 // Only the form for her copy scores her listening, so no keying, starting over or skipping does.
 claim never uses Ear.record except [saved.record_copy]
