@@ -44,7 +44,7 @@ pub fn words_a_minute(dot: Dot) -> Int { (60_000 / 50 + dot / 2) / dot }
 pub fn guess_dot(tones: [Tone], expected: Dot) -> Dot {
   candidates = tones.flat_map(tone => [max(tone.length, 1), max(tone.length / 3, 1)])
   rough = candidates.min_by(dot => misfit(tones, dot, expected)) else return expected
-  measure_dot(runs(tones, rough)) else rough
+  pooled_dot(runs(tones, rough)) else rough
 }
 
 // These weights are small beside the 1.2 that a tone costs when it's three times too long.
@@ -75,7 +75,7 @@ pub fn likeliest(dots: [Dot], tones: [Tone], expected: Dot) -> Dot? {
 
   // A hand with long dashes or open gaps gets more room between letters, if that changes no letter.
   found = runs(tones, best)
-  measured = try measure_dot(found)
+  measured = try pooled_dot(found)
   if measured > best and runs(tones, measured) == found { measured } else { best }
 }
 
@@ -86,7 +86,7 @@ fn distance(ms: Int, ideal: Int) -> F64 {
 }
 
 // Every tone, and every gap inside a letter, says how long her dot is.
-fn measure_dot(found: [Run]) -> Dot? {
+fn pooled_dot(found: [Run]) -> Dot? {
   samples = samples_in(found)
   typical(samples.dots + samples.dashes + samples.inner_gaps)
 }
