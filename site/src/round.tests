@@ -1,8 +1,8 @@
-// Whatever she does while sending, her listening record stays as it was, saved and on the screen.
+// What sending in a round does to her record, saved and on the screen.
 import json
 import test_tabs { BrowserTab, css, wait }
 import ./operator { FakeSpeaker, answer, heard, open_as, perfect, send }
-import ./rules/helpers { learner, letters }
+import ./rules/helpers { learner, letters, tapped }
 import ./rules/progress { Progress }
 import ./speaker { Speaker }
 
@@ -114,4 +114,73 @@ test "a sending of letters that were erased unbeknown to this tab lists no rhyth
   make(tab, :send_fused, group)
   tab.click("Done")
   expect tab.texts(css("#rhythms .name")) == []
+}
+
+// Goes on to a new round of just these letters. She misses every copy, so no letter arrives.
+fn reach_round(tab: BrowserTab, group: Str) {
+  loop {
+    if tab.is_visible("Start listening") {
+      tab.click("Start listening")
+    } else {
+      tab.press("enter")
+    }
+
+    answer(tab, "?")
+    if heard() == group { return }
+  }
+}
+
+fn try_each(tab: BrowserTab, sketches: [Str]) {
+  for sketch in sketches {
+    send(tab, tapped(sketch, dot: 120))
+    tab.press("enter")
+  }
+}
+
+fn counts(tab: BrowserTab) -> List<Text> {
+  stored(tab).hand.rhythms.map(it => "{morse.spell(it.what.letters())} {it.passes_left}")
+}
+
+const kmmk = "-.- -- -- -.-"
+const kmmk_all_fused = "-.------.-"
+const kmmk_first_fused = "-.--- -- -.-"
+
+test "retries of the round that flagged a rhythm leave it with three to go" {
+  set_time_limit(120s)
+  tab = open_as(Progress())
+  tab.set_frame_rate(4)
+  reach_round(tab, "KMMK")
+  try_each(tab, [kmmk_all_fused, kmmk, kmmk, kmmk])
+  expect tab.is_visible("Sent cleanly") and stored(tab).hand.dots == [120, 120, 120, 120]
+  expect tab.texts(css("#rhythms .name"))
+    == ["the gap from K to M", "the gap from M to M", "the gap from M to K"]
+  expect tab.count(css(`#rhythms [aria-label="3 clean groups to go"]`)) == 3
+  tab.click("Logbook")
+  expect tab.texts(css("#hand-record dd")) == ["4", "3", "10 wpm"]
+}
+
+test "each later round takes one off, however often it's sent right" {
+  tab = open_as(Progress())
+  tab.set_frame_rate(4)
+  reach_round(tab, "KMMK")
+  try_each(tab, [kmmk_first_fused])
+  for (tries, left) in [(3, "KM 2"), (1, "KM 1"), (1, "")] {
+    reach_round(tab, "KMMK")
+    try_each(tab, List.filled(tries, kmmk))
+    expect counts(tab).join(", ") == left
+  }
+}
+
+test "a round that flags one rhythm still takes one off another" {
+  tab = open_as(Progress())
+  tab.set_frame_rate(4)
+  for sketch in ["-.--- ---.-", kmmk] {
+    reach_round(tab, "KMMK")
+    try_each(tab, [sketch])
+  }
+
+  expect counts(tab) == ["KM 2", "MK 2"]
+  reach_round(tab, "KMMK")
+  try_each(tab, [kmmk_first_fused, kmmk])
+  expect counts(tab) == ["KM 3", "MK 1"]
 }
