@@ -184,3 +184,43 @@ test "a round that flags one rhythm still takes one off another" {
   try_each(tab, [kmmk_first_fused, kmmk])
   expect counts(tab) == ["KM 3", "MK 1"]
 }
+
+test "whatever her tries, a rhythm needs three good rounds after the one that last flagged it" {
+  set_time_limit(120s)
+  var dice = random.new(each(0..3))
+  var good_rounds = Map<Text, Set<Int>>()
+  var flagged_in = Map<Text, Int>()
+  tab = open_as(Progress())
+  tab.set_frame_rate(4)
+  tab.click("Start listening")
+  for number in 0..8 {
+    group = heard()
+    answer(tab, "?")
+    for _ in 0..dice.below(4) {
+      fused = [1, 2, 3].filter(_ => dice.chance(0.2))
+      var tones = perfect(group)
+      for at in fused { tones[perfect(group[..at]).size].gap = 100 }
+      send(tab, tones)
+      tab.press("enter")
+
+      // None of these starts a new round.
+      make(tab, [Move.escape, :pause, :free_key][dice.below(3)], group)
+
+      for at in 1..4 {
+        gap = group[at - 1..at + 1]
+        if fused.has(at) {
+          flagged_in[gap] = number
+        } else {
+          good_rounds.get_or_insert(gap, Set()).add(number)
+        }
+      }
+
+      due = flagged_in
+        .map((gap, last) => (gap, 3 - (good_rounds.get(gap)?.count(it => it > last) else 0)))
+        .filter(it => it.1 > 0)
+      expect counts(tab).sorted() == due.map(it => "{it.0} {it.1}").sorted()
+    }
+
+    tab.press_in("Morse key", "enter")
+  }
+}

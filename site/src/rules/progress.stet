@@ -4,7 +4,7 @@ import ./copying { Hearing }
 import ./ear { Ear, Pair }
 import ./hand { Hand }
 import ./morse { Letter }
-import ./sending { Review }
+import ./sending { Review, Rhythm }
 
 pub type Progress { pub readonly ear: Ear, pub readonly hand: Hand }
   // This covers any method that's added later.
@@ -65,4 +65,25 @@ pub fn mix_up_takes_three_groups(
   }
 
   not learned.ear.pairs.any(it => it.what == pair)
+}
+
+// However often she tries, a rhythm outlasts the round that flags it and the two after that. The
+// page never calls this either.
+pub fn flag_outlasts_two_rounds(
+  take learned: Progress,
+  rhythm: Rhythm,
+  rounds: [List<Review>; 3],
+) -> Bool {
+  require any review in rounds[0] {
+    review.faults().any(it => it.rhythm == rhythm)
+      and review.attempts.all(it => learned.ear.knows(it.letter))
+  }
+
+  claim result
+
+  for tries in rounds {
+    for review in tries { learned.record_sending(review) }
+  }
+
+  learned.hand.rhythms.any(it => it.what == rhythm)
 }

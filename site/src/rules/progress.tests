@@ -14,3 +14,9 @@ test "her sending record has only letters that have arrived" (meant: [Letter; 2]
   listed = learned.hand.rhythms.flat_map(it => it.what.letters()) + learned.hand.tallies.keys()
   expect listed.all(letter => learned.ear.knows(letter))
 }
+
+test "a real flag meets the conditions of the claim about two rounds" {
+  fused = sending.review(letters("KM"), tapped("-.---"))
+  retries = List.filled(3, sending.review(letters("KM"), tapped("-.- --")))
+  expect flag_outlasts_two_rounds(Progress(), :fused(:k, :m), [[fused] + retries, retries, retries])
+}
