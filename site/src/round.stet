@@ -27,6 +27,9 @@ live letters = match @stage {
 pub var tapped: List<Tone> = []
 pub var review: Review? = none
 
+// Every try that she has finished in this round.
+var tries: List<Review> = []
+
 var rng = random.new(Random.below(1 << 48))
 
 pub fn begin() {
@@ -51,6 +54,7 @@ pub fn rest() {
   @answer = ""
   @tapped = []
   @review = none
+  @tries = []
 }
 
 // She meets a new letter by itself, before it turns up in a drill.
@@ -82,7 +86,8 @@ pub fn finish_sending() {
   :copied(current, _) = @stage else return
   if @tapped.is_empty() or keying.held is not none { return }
   found = sending.review(current.letters(), @tapped)
-  saved.record_sending(found)
+  saved.record_sending(found, @tries)
+  @tries.push(found)
   @review = found
   @tapped = []
 }

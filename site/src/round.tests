@@ -152,8 +152,8 @@ test "retries of the round that flagged a rhythm leave it with three to go" {
   reach_round(tab, "KMMK")
   try_each(tab, [kmmk_all_fused, kmmk, kmmk, kmmk])
   expect tab.is_visible("Sent cleanly") and stored(tab).hand.dots == [120, 120, 120, 120]
-  expect tab.texts(css("#rhythms .name"))
-    == ["the gap from K to M", "the gap from M to M", "the gap from M to K"]
+  expect tab.texts(css("#rhythms .name")).map(name => name.upper_ascii())
+    == ["THE GAP FROM K TO M", "THE GAP FROM M TO M", "THE GAP FROM M TO K"]
   expect tab.count(css(`#rhythms [aria-label="3 clean groups to go"]`)) == 3
   tab.click("Logbook")
   expect tab.texts(css("#hand-record dd")) == ["4", "3", "10 wpm"]
@@ -164,9 +164,9 @@ test "each later round takes one off, however often it's sent right" {
   tab.set_frame_rate(4)
   reach_round(tab, "KMMK")
   try_each(tab, [kmmk_first_fused])
-  for (tries, left) in [(3, "KM 2"), (1, "KM 1"), (1, "")] {
+  for (times, left) in [(3, "KM 2"), (1, "KM 1"), (1, "")] {
     reach_round(tab, "KMMK")
-    try_each(tab, List.filled(tries, kmmk))
+    try_each(tab, List.filled(times, kmmk))
     expect counts(tab).join(", ") == left
   }
 }

@@ -20,7 +20,9 @@ pub live settings = @settings_slot.value
 
 pub fn record_copy(hearings: [Hearing]) { @progress_slot.change(it => it.record_copy(hearings)) }
 
-pub fn record_sending(review: Review) { @progress_slot.change(it => it.record_sending(review)) }
+pub fn record_sending(review: Review, earlier: [Review]) {
+  @progress_slot.change(it => it.record_sending(review, earlier))
+}
 
 pub fn erase_progress() { @progress_slot.set(Progress()) }
 

@@ -21,7 +21,7 @@ test "drills grow with her letters, and use no others" (seed: u32) {
 test "a confused pair and a fused pair take turns, side by side" (seed: u32) {
   var learned = learner(9)
   learned.record_copy(copying.mark(letters("U"), "S"))
-  learned.record_sending(sending.review(letters("RN"), tapped(".-.-.")))
+  learned.record_sending(sending.review(letters("RN"), tapped(".-.-.")), [])
 
   var texts = ""
   for _ in 0..2 {

@@ -29,20 +29,21 @@ pub fn Hand.usual_dot(self) -> Dot {
   latest[latest.size / 2]
 }
 
-pub fn Hand.record(edit self, review: Review) {
+// `earlier` has her earlier tries at the same round.
+pub fn Hand.record(edit self, review: Review, earlier: [Review]) {
   // Each flag puts its rhythm into practice, and a rhythm stays while its count lasts.
   claim every fault in review.faults() { @rhythms.any(it => it.what == fault.rhythm) }
   claim every trouble in old @rhythms {
-    to_go(trouble, review.attempts) == 0 or @rhythms.any(it => it.what == trouble.what)
+    to_go(trouble, review, earlier) == 0 or @rhythms.any(it => it.what == trouble.what)
   }
 
   // Nothing else lists a rhythm, and each has just the count that it's due.
   claim every trouble in @rhythms {
-    if review.faults().any(it => it.rhythm == trouble.what) {
+    if was_flagged(trouble.what, review) {
       trouble.passes_left == 3
     } else {
       (old @rhythms).any(
-        it => it.what == trouble.what and trouble.passes_left == to_go(it, review.attempts)
+        it => it.what == trouble.what and trouble.passes_left == to_go(it, review, earlier)
       )
     }
   }
@@ -52,7 +53,11 @@ pub fn Hand.record(edit self, review: Review) {
   if review.has_speed() { @dots.push(review.dot) }
   if @dots.size > speeds_kept { _ = @dots.remove(0) }
 
-  @rhythms = troubles.after(@rhythms, review.faulty_rhythms(), rhythms_tried(review.attempts))
+  // Once a round has flagged a rhythm or taken one off its count, no retry lowers that count.
+  counted = earlier.flat_map(it => it.faulty_rhythms() + rhythms_tried(it.attempts))
+  passed = rhythms_tried(review.attempts).filter(rhythm => not counted.has(rhythm))
+  @rhythms = troubles.after(@rhythms, review.faulty_rhythms(), passed)
+
   for attempt in review.attempts {
     edit tally = @tallies.get_or_insert(attempt.letter, Tally {})
     match attempt.verdict {
@@ -63,13 +68,21 @@ pub fn Hand.record(edit self, review: Review) {
   }
 }
 
-// The good sendings that a rhythm still needs, after one in which it wasn't flagged.
-spec fn to_go(before: Trouble<Rhythm>, attempts: [Attempt]) -> Int {
-  before.passes_left - (if was_sent(before.what, attempts, attempts.size) { 1 } else { 0 })
+// The good rounds that a rhythm still needs, after a try in which it wasn't flagged.
+spec fn to_go(before: Trouble<Rhythm>, review: Review, earlier: [Review]) -> Int {
+  rhythm = before.what
+  earns_one = was_sent(rhythm, review.attempts, review.attempts.size)
+    and not earlier.any(it => was_flagged(rhythm, it))
+    and not earlier.any(it => was_sent(rhythm, it.attempts, it.attempts.size))
+  before.passes_left - (if earns_one { 1 } else { 0 })
+}
+
+pub spec fn was_flagged(rhythm: Rhythm, review: Review) -> Bool {
+  review.faults().any(it => it.rhythm == rhythm)
 }
 
 // Whether the first `count` attempts have a rhythm's letters side by side, with the right strokes.
-spec fn was_sent(rhythm: Rhythm, attempts: [Attempt], count: Int) -> Bool {
+pub spec fn was_sent(rhythm: Rhythm, attempts: [Attempt], count: Int) -> Bool {
   any i in 0..count {
     match rhythm {
       :fused(first, second) =>

@@ -1,8 +1,12 @@
 import ./helpers { letters, tapped }
 
+// Each sending is a round of its own.
 fn after_sending(sendings: [(Str, Str)]) -> Hand {
   var hand = Hand {}
-  for (meant, sketch) in sendings { hand.record(sending.review(letters(meant), tapped(sketch))) }
+  for (meant, sketch) in sendings {
+    hand.record(sending.review(letters(meant), tapped(sketch)), [])
+  }
+
   hand
 }
 
@@ -20,10 +24,21 @@ test "a fused pair passes only when those letters are sent apart, in that order"
   expect hand.rhythms == [Trouble { what: Rhythm.fused(:k, :m), passes_left: 2 }]
 }
 
+test "a try with a wrong letter doesn't use up its round" {
+  var hand = after_sending([fused])
+  tries = ["-.- -", "-.- --", "-.- --"].map(it => sending.review(letters("KM"), tapped(it)))
+  for i, review in tries {
+    hand.record(review, tries[..i])
+    expect hand.rhythms.map(it => it.passes_left) == [[3, 2, 2][i]]
+  }
+
+  expect hand.tally(:m) == Tally { clean: 2, mistimed: 1, wrong: 1 }
+}
+
 test "her usual speed follows her latest sendings, and ignores one odd one" {
   var hand = Hand {}
   for dot in List.filled(40, 200) + [90, 100, 110, 100, 300] {
-    hand.record(sending.review([:k], tapped("-.-", dot: dot)))
+    hand.record(sending.review([:k], tapped("-.-", dot: dot)), [])
   }
 
   expect hand.usual_dot() == 100 and hand.dots.size == 20

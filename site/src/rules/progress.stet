@@ -2,7 +2,7 @@
 import json { Json }
 import ./copying { Hearing }
 import ./ear { Ear, Pair }
-import ./hand { Hand }
+import ./hand { Hand, was_flagged, was_sent }
 import ./morse { Letter }
 import ./sending { Review, Rhythm }
 
@@ -21,7 +21,8 @@ pub fn Progress.record_copy(edit self, hearings: [Hearing]) {
   @ear.record(hearings)
 }
 
-pub fn Progress.record_sending(edit self, review: Review) {
+// `earlier` has her earlier tries at the same round.
+pub fn Progress.record_sending(edit self, review: Review, earlier: [Review]) {
   // However she sends, her listening scores, her letters and her pairs stay as they were.
   claim identical(@ear, old @ear)
 
@@ -31,7 +32,7 @@ pub fn Progress.record_sending(edit self, review: Review) {
   }
 
   // Another tab may have erased the round's letters. No later round could clear their rhythms.
-  if review.attempts.all(attempt => @ear.knows(attempt.letter)) { @hand.record(review) }
+  if review.attempts.all(attempt => @ear.knows(attempt.letter)) { @hand.record(review, earlier) }
 }
 
 // A mix-up is never overlooked, dropped early or held against her for good, whatever her record.
@@ -74,16 +75,33 @@ pub fn flag_outlasts_two_rounds(
   rhythm: Rhythm,
   rounds: [List<Review>; 3],
 ) -> Bool {
-  require any review in rounds[0] {
-    review.faults().any(it => it.rhythm == rhythm)
-      and review.attempts.all(it => learned.ear.knows(it.letter))
-  }
-
+  require rounds[0].any(review => review.faults().any(it => it.rhythm == rhythm))
+  require rounds[0].all(review => review.attempts.all(it => learned.ear.knows(it.letter)))
   claim result
 
-  for tries in rounds {
-    for review in tries { learned.record_sending(review) }
+  for done, tries in rounds {
+    invariant identical(learned.ear, old learned.ear)
+    invariant done == 0 or needs_at_least(learned.hand, rhythm, 4 - done)
+
+    for tried, review in tries {
+      invariant identical(learned.ear, old learned.ear)
+      invariant if done == 0 {
+        not tries[..tried].any(it => was_flagged(rhythm, it))
+          or needs_at_least(learned.hand, rhythm, 3)
+      } else if tries[..tried].any(it => was_sent(rhythm, it.attempts, it.attempts.size)) {
+        needs_at_least(learned.hand, rhythm, 3 - done)
+      } else {
+        needs_at_least(learned.hand, rhythm, 4 - done)
+      }
+
+      learned.record_sending(review, tries[..tried])
+    }
   }
 
   learned.hand.rhythms.any(it => it.what == rhythm)
+}
+
+spec fn needs_at_least(sent: Hand, rhythm: Rhythm, rounds: Int) -> Bool {
+  sent.rhythms.any(it => it.what == rhythm)
+    and sent.rhythms.all(it => it.what != rhythm or it.passes_left >= rounds)
 }

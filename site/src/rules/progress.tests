@@ -10,7 +10,7 @@ test "a real mix-up meets the conditions of the claim about three groups" {
 test "her sending record has only letters that have arrived" (meant: [Letter; 2]) {
   var learned = learner(each(2, 5))
   fused = tapped(sketch_of(meant).replace(" ", ""))
-  learned.record_sending(sending.review(meant, fused))
+  learned.record_sending(sending.review(meant, fused), [])
   listed = learned.hand.rhythms.flat_map(it => it.what.letters()) + learned.hand.tallies.keys()
   expect listed.all(letter => learned.ear.knows(letter))
 }

@@ -20,7 +20,7 @@ test "the logbook adds up her copies and her sendings separately" {
   for (sketch, dot) in [
     ("-.- --", 200), ("-.---", 60), ("-.---", 100), (". --", 80), ("-.---", 120),
   ] {
-    learned.record_sending(sending.review(letters("KM"), tapped(sketch, dot: dot)))
+    learned.record_sending(sending.review(letters("KM"), tapped(sketch, dot: dot)), [])
   }
 
   tab = open_as(learned)

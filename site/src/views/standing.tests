@@ -84,7 +84,7 @@ test "faulty sending is listed under timing, and leaves her listening as it was"
 
 test "only three troubles show at once" {
   var learned = learner(5)
-  learned.record_sending(sending.review(letters("KMURE"), tapped("-.---..-.-..")))
+  learned.record_sending(sending.review(letters("KMURE"), tapped("-.---..-.-..")), [])
   tab = open_as(learned)
   expect tab.count(css(".trouble")) == 3 and tab.is_visible("1 more waiting")
   tab.click(css(".trouble:first-of-type"))
