@@ -107,3 +107,16 @@ test "perfect copying brings every letter, and then no more" {
 
   expect ear.known() == Letter.all and ear.upcoming() is none and ear.unreliable().is_empty()
 }
+
+test "a short answer pairs two letters only if it leaves no doubt" {
+  (played, typed, right, pairs) = each(
+    ("KMURS", "KES", 2, ""),
+    ("KMURS", "K?E?S", 2, "UE 3"),
+    ("KMURS", "MUKS", 3, "KR 3"),
+    ("KMMRS", "KERS", 3, "ME 3"),
+  )
+  var ear = learner(6).ear
+  hearings = copying.mark(letters(played), typed)
+  ear.record(hearings)
+  expect copying.count_right(hearings) == right and pairs_of(ear).join(", ") == pairs
+}

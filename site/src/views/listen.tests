@@ -59,3 +59,16 @@ test "two groups are shown apart, and may be typed with a space" {
   expect tab.is_visible("You copied 6 of 6")
   expect tab.count(css(".new-group")) == 1 and tab.count(css(".new-group:nth-child(4)")) == 1
 }
+
+test "a wrong letter that could stand for several is a plain miss" {
+  tab = open_as(learner(6))
+  tab.click("Start listening")
+  group = heard()
+  expect group[1] != group[2] or group[2] != group[3]
+  wrong = "KMURES".bytes.first_where(it => not group.has(it)) else panic("only five were played")
+  answer(tab, "{group[..1]}{Char(wrong)}{group[4..]}")
+  expect tab.is_visible("You copied 2 of 5")
+  expect tab.texts(css(".hearings small")) == ["right", "missed", "missed", "missed", "right"]
+  expect tab.texts(css(`[aria-label="Ear"] button`)) == ["Play again"]
+  expect tab.count(css("#pairs .name")) == 0
+}
