@@ -7,6 +7,9 @@ pub data Hearing { played: Letter, typed: Letter? }
 // Why an answer isn't marked at all. These are slips of the keyboard, and not of the ear.
 pub type Slip = blank | too_long | stray(Char)
 
+// One way to place an answer's holes. It has a place in the group for each letter or "?" typed.
+type Way = List<Int>
+
 pub fn Hearing.is_right(self) -> Bool { @typed == @played }
 
 // Spaces and case don't matter, and "?" stands for a letter that she missed.
@@ -37,6 +40,13 @@ fn line_up(played: [Letter], typed: [Letter?]) -> List<Hearing> {
   claim result.filter_map(it => it.typed) == typed.filter_map(it => it)
   claim if typed.size == played.size { result.map(it => it.typed) == typed }
 
+  // She's never said to have taken one letter for another if a way that's as good says otherwise.
+  claim every it in result {
+    it.typed is none or it.typed == it.played or any i, letter in typed {
+      letter == it.typed and surely_stands_for(i, it.played, played, typed)
+    }
+  }
+
   first = played.first() else return []
   if typed.is_empty() {
     return played.map(letter => Hearing { played: letter, typed: none })
@@ -47,6 +57,32 @@ fn line_up(played: [Letter], typed: [Letter?]) -> List<Hearing> {
 
   dropped = [Hearing { played: first, typed: none }] + line_up(played[1..], typed)
   if count_right(dropped) > count_right(kept) { dropped } else { kept }
+}
+
+// Whether every best way sets the answer's letter at `i` against this letter.
+spec fn surely_stands_for(i: Int, letter: Letter, played: [Letter], typed: [Letter?]) -> Bool {
+  every way: Way {
+    if is_best(way, played, typed) { played[way[i]] == letter }
+  }
+}
+
+spec fn is_best(way: [Int], played: [Letter], typed: [Letter?]) -> Bool {
+  is_way(way, typed.size, played.size) and every other: Way {
+    if is_way(other, typed.size, played.size) {
+      score(other, played, typed) <= score(way, played, typed)
+    }
+  }
+}
+
+// Whether these are `count` of the places, in order.
+spec fn is_way(way: [Int], count: Int, places: Int) -> Bool {
+  way.size == count and every i in 0..count {
+    0 <= way[i] < places and every j in 0..i { way[j] < way[i] }
+  }
+}
+
+spec fn score(way: [Int], played: [Letter], typed: [Letter?]) -> Int {
+  range_list(0, typed.size).count(i => typed[i] == played[way[i]])
 }
 
 pub fn count_right(hearings: [Hearing]) -> Int { hearings.count(hearing => hearing.is_right()) }

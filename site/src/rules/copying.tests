@@ -1,3 +1,4 @@
+import random
 import ./helpers { letters }
 
 fn lined_up(played: Str, answer: Str) -> Text {
@@ -44,5 +45,35 @@ test "leaving letters out costs only those letters" {
     }
 
     expect count_right(mark(played, morse.spell(typed))) == typed.size
+  }
+}
+
+// Tries every set of places for the answer. Of the best, the one with the earliest places is shown.
+fn lined_up_slowly(played: Str, answer: Str) -> Text {
+  var best = List<List<Int>>(), most = 0
+  for bits in 0..1 << played.size {
+    places = List.filled_by(played.size, at => at).filter(at => ((bits >> at) & 1) == 1)
+    if places.size != answer.size { continue }
+    right = List.filled_by(answer.size, i => played[places[i]] == answer[i]).count(it => it)
+    if right > most { best.clear() }
+    most = max(most, right)
+    if right == most { best.push(places) }
+  }
+
+  var shown = List.filled(played.size, u8('_'))
+  for i, at in best.sorted()[0] {
+    is_sure = answer[i] == played[at] or best.all(other => played[other[i]] == played[at])
+    if is_sure and answer[i] != '?' { shown[at] = answer[i] }
+  }
+
+  shown.utf8_lossy()
+}
+
+test "a wrong letter is held against a played one just when all the best ways agree" (seed: u32) {
+  var rng = random.new(seed)
+  for _ in 0..50 {
+    played = List.filled_by(rng.between(4, 6), _ => "KMU"[rng.below(3)]).utf8_lossy()
+    answer = List.filled_by(rng.between(1, played.size), _ => "KMUR?"[rng.below(5)]).utf8_lossy()
+    expect (played, lined_up(played, answer)) == (played, lined_up_slowly(played, answer))
   }
 }
