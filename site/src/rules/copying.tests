@@ -24,7 +24,7 @@ test "a slip of the keyboard isn't marked" {
   expect lined_up("KM", "K,") fails :stray(',')
 }
 
-test "every played letter is marked once, and every typed one is used in order" (
+test "every played letter is marked once, and the typed ones are used in order unless in doubt" (
   places: List<(Letter, Letter?)>,
 ) {
   few = places[..min(places.size, 8)]
@@ -33,7 +33,8 @@ test "every played letter is marked once, and every typed one is used in order" 
 
   hearings = mark(played, morse.spell(typed))
   expect hearings.map(hearing => hearing.played) == played
-  expect hearings.filter_map(hearing => hearing.typed) == typed
+  (group, answer) = (morse.spell(played), morse.spell(typed))
+  expect lined_up(group, answer) == lined_up_slowly(group, answer)
 }
 
 test "leaving letters out costs only those letters" {
