@@ -183,6 +183,18 @@ test "a hand needn't be steady to the millisecond" (seed: u32) {
   expect transcribed(tones).message() == text
 }
 
+test "gaps inside letters of 60 and 90 ms in turn garble nothing" {
+  text = each("SOS", "HELLO", "USER", "599")
+  var tones = tight.send(text), next = 60
+  for edit tone in tones {
+    if tone.gap != tight.inside { continue }
+    tone.gap = next
+    next = 150 - next
+  }
+
+  expect transcribed(tones).message() == text and on_tape(transcribed(tones)) == text
+}
+
 test "a change of speed beside a word of dots alone garbles neither word" {
   expect transcribed(tapped(".... ..", dot: 60) + tapped("/... --- ...", dot: 180)).message()
     == "HI SOS"

@@ -33,6 +33,15 @@ test "a steady hand's message, tape and speed all show what she sent" {
   expect tab.name_of(css(".tape svg")) == on_tape
 }
 
+test "SOS shows as sent, with dots of 125 and 175 ms in turn" {
+  var tones = Fist(125, 450, 75, 450).send("SOS")
+  for at in [1, 6, 8] { tones[at].length = 175 }
+  tab = open_tab("/")
+  tab.click("Free key")
+  send(tab, tones)
+  expect tab.texts(css(".message")) == ["SOS"] and tab.name_of(css(".tape svg")) == "You: S O S"
+}
+
 test "a half-typed copy waits for her return" {
   tab = open_tab("/")
   tab.click("Start listening")
