@@ -63,6 +63,23 @@ pub fn steady_fist(edit rng: Rng) -> Fist {
   Fist { dot, dash, inside, letter, word: pick(edit rng, 10 * dot, 60 * dot) }
 }
 
+// A sketch from a nearly steady hand, whose every length is within a fifth of its fist's. That fist
+// is in tenths of a millisecond, since it needn't be whole. She may also stop to think between words.
+pub fn nearly_steady(edit rng: Rng, sketch: Str) -> List<Tone> {
+  dot = pick(edit rng, 600, 2500)
+  dash = pick(edit rng, 3 * dot, 4 * dot)
+  inside = pick(edit rng, (dot + 1) / 2, 5 * dot / 4)
+  fist = Fist(dot, dash, inside, pick(edit rng, 3 * dot, 4 * dot))
+  fist.tap(sketch).map(tone => {
+    think = if tone.gap == fist.word { pick(edit rng, 0, 5000) } else { 0 }
+    Tone { gap: near(edit rng, tone.gap) + think, length: near(edit rng, tone.length) }
+  })
+}
+
+fn near(edit rng: Rng, tenths: Int) -> Int {
+  pick(edit rng, (8 * tenths).ceil_div(100), 12 * tenths / 100)
+}
+
 // The tones from an unsteady hand, which is out by nearly a fifth on every tone and gap. Any more,
 // and a quick gap between slow letters could truly be under two of their dots.
 pub fn wobbled(tones: [Tone], seed: u32) -> List<Tone> {

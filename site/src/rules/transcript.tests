@@ -1,5 +1,5 @@
 import random { Rng }
-import ./helpers { Fist, HumanDot, steady_fist, tapped }
+import ./helpers { Fist, HumanDot, nearly_steady, steady_fist, tapped }
 import ./morse { Letter }
 
 fn transcribed(tones: [Tone], usual: Dot = 120) -> Transcript {
@@ -84,8 +84,8 @@ fn spelled(sketch: Str) -> Text {
     .join(" ")
 }
 
-fn on_tape(transcript: Transcript) -> Text {
-  transcript.tail(1000, none).labels.map(label => label.symbol).join("")
+fn on_tape(transcript: Transcript, held: Tone? = none) -> Text {
+  transcript.tail(1000, held).labels.map(label => label.symbol).join("")
 }
 
 test "a steady message is right after every tone, once it has a dot and a dash" (
@@ -101,6 +101,49 @@ test "a steady message is right after every tone, once it has a dot and a dash" 
     if not (so_far.has('.') and so_far.has('-')) { continue }
     expect transcript.message() == spelled(so_far)
     expect on_tape(transcript) == spelled(so_far).replace(" ", "") and transcript.dot() == fist.dot
+  }
+}
+
+test "a nearly steady message has its letters right after every tone, once it has both marks" (
+  seed: u32,
+  usual: HumanDot,
+) {
+  var rng = random.new(seed), transcript = Transcript(usual), sent = 0, shown = ""
+  sketch = any_words(edit rng)
+  tones = nearly_steady(edit rng, sketch)
+  for i, sign in sketch.bytes {
+    if sign is ' ' | '/' { continue }
+    so_far = sketch[..i + 1]
+
+    // The letters stay on the tape as the key goes down for another.
+    if not shown.is_empty() and sketch[i - 1] is ' ' | '/' {
+      expect on_tape(transcript, held: Tone { ..tones[sent], length: 20 }) == "{shown}E"
+    }
+
+    transcript.add(tones[sent])
+    sent += 1
+    if not (so_far.has('.') and so_far.has('-')) { continue }
+    shown = spelled(so_far).replace(" ", "")
+    expect transcript.message().replace(" ", "") == shown and on_tape(transcript) == shown
+  }
+}
+
+test "nearly steady words with both marks are read right and left alone, as the speed changes" (
+  seed: u32,
+) {
+  var rng = random.new(seed), transcript = Transcript(120), earlier = "", pause = 0
+  for _ in 0..4 {
+    sketch = any_words(edit rng).replace("/", " ") + " .-"
+    var tones = nearly_steady(edit rng, "{sketch}/.")
+    tones[0].gap = pause
+    pause = tones.pop()?.gap else panic("it ends with a tone")
+    for tone in tones {
+      transcript.add(tone)
+      expect on_tape(transcript).starts_with(earlier)
+    }
+
+    earlier += spelled(sketch)
+    expect on_tape(transcript) == earlier
   }
 }
 
