@@ -64,7 +64,8 @@ pub fn steady_fist(edit rng: Rng) -> Fist {
 }
 
 // A sketch from a nearly steady hand, whose every length is within a fifth of its fist's. That fist
-// is in tenths of a millisecond, since it needn't be whole. She may also stop to think between words.
+// is in tenths of a millisecond, since it needn't be whole. She may also stop to think between
+// words.
 pub fn nearly_steady(edit rng: Rng, sketch: Str) -> List<Tone> {
   dot = pick(edit rng, 600, 2500)
   dash = pick(edit rng, 3 * dot, 4 * dot)

@@ -20,15 +20,31 @@ pub type Transcript {
   doubtful: List<Tone>,
   open: List<Tone>,
   expected: Dot,
+
+  // The latest tones that had both a dot and a dash, as of the last word that was settled.
+  sample: List<Tone>,
 }
 
 pub fn Transcript.new(expected: Dot) -> Transcript {
-  Transcript { settled: [], doubtful: [], open: [], expected }
+  Transcript { settled: [], doubtful: [], open: [], expected, sample: [] }
 }
 
 pub fn Transcript.is_empty(self) -> Bool { @open.is_empty() }
 
-pub fn Transcript.dot(self) -> Dot {
+pub fn Transcript.dot(self) -> Dot { @dot_for(@open) }
+
+// While her hand stays nearly steady, a guess stands only if it gets these tones' letters right.
+fn Transcript.dot_for(self, tones: [Tone]) -> Dot {
+  guess = @guessed_dot()
+  sure = steady.sure_dot(@sample + @open) else (steady.sure_dot(@open) else guess)
+  if sure == guess or reading.runs(tones, sure) == reading.runs(tones, guess) {
+    guess
+  } else {
+    sure
+  }
+}
+
+fn Transcript.guessed_dot(self) -> Dot {
   if steady.exact_dot(@open, @expected) is some(dot) {
     // After a change of speed, the nearest reading of tones of one length isn't the likeliest.
     if @settled.is_empty() or dot == @expected or has_both_marks(@open, dot) { return dot }
@@ -38,12 +54,20 @@ pub fn Transcript.dot(self) -> Dot {
 }
 
 fn likely_dot(tones: [Tone], expected: Dot) -> Dot {
-  reading.likeliest(steady.rough_dots(tones), tones, expected)
-    else reading.guess_dot(tones, expected)
+  if reading.likeliest(steady.dots(tones, :roughly), tones, expected) is some(dot) { return dot }
+  near = steady.dots(tones, :nearly)
+  fitted = reading.likeliest(near, tones, expected) else return reading.guess_dot(tones, expected)
+
+  // A looser hand's dots may be nearly steady only if they're taken for dashes. So unless it would
+  // be too slow, a plain guess has a say in which mark tones of one kind are.
+  if has_both_marks(tones, fitted) or tones.size > most_open_tones { return fitted }
+  guess = reading.guess_dot(tones, expected)
+  if has_both_marks(tones, guess) { return fitted }
+  reading.likeliest(near + [guess], tones, expected) else fitted
 }
 
 fn Transcript.runs_with(self, tones: [Tone]) -> List<Measured> {
-  @settled + @unsettled(tones, @dot())
+  @settled + @unsettled(tones, @dot_for(tones))
 }
 
 fn Transcript.unsettled(self, tones: [Tone], dot: Dot) -> List<Measured> {
@@ -63,8 +87,7 @@ pub fn Transcript.add(edit self, tone: Tone) {
 
 fn Transcript.settle(edit self, end: Int, dot: Dot) {
   tones = @open[..end]
-  is_doubtful =
-    reading.runs(tones, dot).all(run => run.letter() == :t) and not is_nearly_steady(@open)
+  is_doubtful = reading.runs(tones, dot).all(run => run.letter() == :t) and not keeps_time(@open)
   if is_doubtful and @doubtful.size + end <= most_open_tones / 2 {
     @doubtful += tones
   } else {
@@ -73,6 +96,9 @@ fn Transcript.settle(edit self, end: Int, dot: Dot) {
     @expected = if has_both_marks(tones, dot) { dot } else { (@expected + dot) / 2 }
   }
 
+  // The newest tone may be the first at another speed.
+  known = @open[..@open.size - 1]
+  if has_both_marks(known, dot) { @sample = known }
   @open.remove_range(0, end)
 }
 
@@ -90,22 +116,24 @@ fn Transcript.end_of_sure_words(self, dot: Dot) -> Int? {
   // A word with both marks shows her speed, and once that's known, dots alone can be trusted.
   has_known_dots = not @settled.is_empty() and has_mark(word, :dot, dot)
   if has_known_dots or has_both_marks(word, dot) { return last }
-  if is_nearly_steady(@open) { return none }
+  if keeps_time(@open) { return none }
 
   // Her speed has changed, and a slower word may so far have looked like several.
-  starts.first_where(at => is_nearly_steady(@open[at..])) else last
+  starts.first_where(at => keeps_time(@open[at..])) else last
 }
 
 fn Transcript.end_of_piece(self, dot: Dot) -> Int? {
   newest = @open.size - 1
   starts_letter = reading.is_long(@open[newest].gap, dot)
   limit = if starts_letter { most_open_tones / 2 } else { most_open_tones }
-  if newest < limit or is_nearly_steady(@open) { return none }
+  if newest < limit or keeps_time(@open) { return none }
   letter_start = @open.find_last_where(tone => reading.is_long(tone.gap, dot)) else 0
   if newest - letter_start < limit { letter_start } else { newest }
 }
 
-fn is_nearly_steady(tones: [Tone]) -> Bool { not steady.rough_dots(tones).is_empty() }
+fn keeps_time(tones: [Tone]) -> Bool {
+  not steady.dots(tones, :roughly).is_empty() or not steady.dots(tones, :nearly).is_empty()
+}
 
 fn has_mark(tones: [Tone], mark: Mark, dot: Dot) -> Bool {
   tones.any(tone => reading.mark_of(tone, dot) == mark)
