@@ -270,6 +270,14 @@ test "a word with a dot and a dash is left alone, whatever came before it" (seed
   }
 }
 
+test "a pause of six of its own dots ends a word, though a slower one came before it" {
+  var quicker = Fist(112, 383, 196, 400).send("G"), quickest = Fist(53, 159, 80, 251).send("5E5")
+  quicker[0].gap = 1024
+  quickest[0].gap = each(6, 7, 8) * 112
+  expect on_tape(transcribed(Fist(128, 479, 224, 440).send("0OT") + quicker + quickest))
+    == "0OTG5E5"
+}
+
 test "slow T's don't blur the quick words after them" {
   var quick = Fist(40, 120, 40, 120).send("A N")
   quick[0].gap = 1000
