@@ -278,6 +278,29 @@ test "a pause of six of its own dots ends a word, though a slower one came befor
     == "0OTG5E5"
 }
 
+test "a word that showed right stays, after any pause of six of its dots or more" (seed: u32) {
+  var rng = random.new(seed)
+  for _ in 0..10 {
+    (first, fist) = (steady_fist(edit rng), steady_fist(edit rng))
+    signs = [".", "-"][rng.below(2)]
+    before = first.tap(words_of(edit rng, signs))
+    words = words_of(edit rng, ".-")
+    (sketch, _) = words.cut('/')
+    var word = fist.tap(sketch)
+    word[0].gap = rng.between(6, 10) * first.dot
+    var transcript = transcribed(before + word)
+    is_right = transcript.message().ends_with(spelled(sketch))
+    if not (is_right and sketch.has('.') and sketch.has('-')) { continue }
+
+    var after = steady_fist(edit rng).tap(words_of(edit rng, ".-"))
+    after[0].gap = rng.between(6, 9) * fist.dot
+    for tone in after {
+      transcript.add(tone)
+      expect on_tape(transcript).contains(spelled(sketch))
+    }
+  }
+}
+
 test "slow T's don't blur the quick words after them" {
   var quick = Fist(40, 120, 40, 120).send("A N")
   quick[0].gap = 1000
