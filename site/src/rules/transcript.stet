@@ -109,17 +109,26 @@ fn Transcript.end_of_sure_words(self, dot: Dot) -> Int? {
     if reading.is_word_gap(@open[i].gap, dot) { starts.push(i) }
   }
 
-  last = try starts.last()
   newest = @open.size - 1
   word = @open[(starts.last_where(at => at < newest) else 0)..newest]
 
   // A word with both marks shows her speed, and once that's known, dots alone can be trusted.
   has_known_dots = not @settled.is_empty() and has_mark(word, :dot, dot)
-  if has_known_dots or has_both_marks(word, dot) { return last }
+  if has_known_dots or has_both_marks(word, dot) {
+    return if is_ended_by(word, @open[newest].gap, dot) { newest } else { starts.last() }
+  }
+
+  last = try starts.last()
   if keeps_time(@open) { return none }
 
   // Her speed has changed, and a slower word may so far have looked like several.
   starts.first_where(at => keeps_time(@open[at..])) else last
+}
+
+// Earlier words and long dashes can stretch `dot`, so this measures a pause by the word's own.
+fn is_ended_by(word: [Tone], pause: Int, dot: Dot) -> Bool {
+  own = word.last_where(tone => reading.mark_of(tone, dot) == :dot) else return false
+  reading.is_long(pause, dot) and reading.is_word_gap(pause, max(own.length, 1))
 }
 
 fn Transcript.end_of_piece(self, dot: Dot) -> Int? {
