@@ -80,11 +80,8 @@ pub fn flag_outlasts_two_rounds(
   claim result
 
   for done, tries in rounds {
-    invariant identical(learned.ear, old learned.ear)
-    invariant done == 0 or needs_at_least(learned.hand, rhythm, 4 - done)
-
     for tried, review in tries {
-      invariant identical(learned.ear, old learned.ear)
+      // The count stays at three from the flag to the end of its round, and then loses one a round.
       invariant if done == 0 {
         not tries[..tried].any(it => was_flagged(rhythm, it))
           or needs_at_least(learned.hand, rhythm, 3)
