@@ -52,6 +52,8 @@ pub Letter is Json
 // Letters that are played together, as one word.
 pub type Group = List<Letter>
 
+pub fn Letter.is_digit(self) -> Bool { @symbol[0].is_digit() }
+
 pub fn Letter.marks(self) -> List<Mark> {
   @code.bytes.map(sign => if sign == '.' { Mark.dot } else { Mark.dash })
 }
