@@ -5,7 +5,7 @@ import ./morse { Letter }
 pub data Hearing { played: Letter, typed: Letter? }
 
 // Why an answer isn't marked at all. These are slips of the keyboard, and not of the ear.
-pub type Slip = blank | too_long | stray(Char)
+pub type Slip = blank | too_long | word_count(Int) | stray(Char)
 
 // One way to place an answer's holes. It has a place in the group for each letter or "?" typed.
 type Way = List<Int>
@@ -19,15 +19,19 @@ pub fn mark(played: [Letter], answer: Str) -> List<Hearing> {
 
   var typed = List<Letter?>()
   for character in answer.chars {
-    if character.is_space() { continue }
-    letter = morse.letter_typed(character)
-    if letter is none and character != '?' { fail Slip.stray(character) }
-    typed.push(letter)
+    if not character.is_space() { typed.push(read_letter(character)) }
   }
 
   if typed.is_empty() { fail Slip.blank }
   if typed.size > played.size { fail Slip.too_long }
   line_up(played, typed)
+}
+
+// Gives none for a "?".
+pub fn read_letter(character: Char) -> Letter? {
+  letter = morse.letter_typed(character)
+  if letter is none and character != '?' { fail Slip.stray(character) }
+  letter
 }
 
 // A short answer has its holes put wherever they leave the most letters right, so that dropping one

@@ -66,7 +66,7 @@ pub fn Ear.unreliable(self) -> List<Letter> {
   @known().filter(letter => not @score(letter).is_reliable())
 }
 
-// This is the only function that changes an Ear.
+// This is the only function that changes a score or brings a letter.
 pub fn Ear.record(edit self, hearings: [Hearing]) {
   // One letter arrives if every current one is now reliable, and otherwise none does.
   spec had = (old @scores).size
@@ -143,6 +143,33 @@ pub fn Ear.record(edit self, hearings: [Hearing]) {
   if @scores.size < Letter.all.size and @scores.all(score => score.is_reliable()) {
     @scores.push(Score {})
   }
+}
+
+// Takes the near misses of a word round, which can pair letters and do nothing else.
+pub fn Ear.pair_up(edit self, misses: [Hearing]) {
+  claim identical(self, Ear { ..old self, pairs: @pairs })
+
+  // No pair leaves the list, or has one taken off its count.
+  claim every trouble in old @pairs {
+    @pairs.any(it => it.what == trouble.what and it.passes_left >= trouble.passes_left)
+  }
+
+  // A confusion lists its pair with three to go, and any other pair is just as it was.
+  claim every pair: Pair {
+    if was_confused(pair, @scores.size, misses) { @pairs.any(it => it.what == pair) }
+  }
+
+  claim every trouble in @pairs {
+    if was_confused(trouble.what, @scores.size, misses) {
+      trouble.passes_left == 3
+    } else {
+      (old @pairs).has(trouble)
+    }
+  }
+
+  claim if troubles.has_no_repeats(old @pairs) { troubles.has_no_repeats(@pairs) }
+
+  @pairs = troubles.after(@pairs, @confused_in(misses), [])
 }
 
 // A letter only gains a point by being copied right, and only loses one by being missed.

@@ -5,10 +5,16 @@ import ./ear { Ear, Pair }
 import ./hand { Hand, was_flagged, was_sent }
 import ./morse { Letter }
 import ./sending { Review, Rhythm }
+import ./word_copying { WordCopy, WordRecord, is_only_miss }
 
-pub type Progress { pub readonly ear: Ear, pub readonly hand: Hand }
-  // This covers any method that's added later.
-  claim every method except [record_copy] { identical(@ear, old @ear) }
+pub type Progress {
+  pub readonly ear: Ear,
+  pub readonly hand: Hand,
+  pub readonly words: WordRecord = WordRecord {},
+}
+  // These cover any method that's added later.
+  claim every method except [record_copy, record_words] { identical(@ear, old @ear) }
+  claim every method except [record_copy] { identical(@ear.scores, old @ear.scores) }
 
 pub Progress is Json
 
@@ -19,6 +25,43 @@ pub fn Progress.record_copy(edit self, hearings: [Hearing]) {
   claim identical(@hand, old @hand)
 
   @ear.record(hearings)
+}
+
+pub fn Progress.record_words(edit self, copies: [WordCopy]) {
+  // No word changes a letter's score or counts, brings a letter, or is held against her sending.
+  claim identical(@ear.scores, old @ear.scores) and identical(@hand, old @hand)
+
+  // Nor does it clear a pair, or bring one any nearer to that.
+  claim every trouble in old @ear.pairs {
+    @ear.pairs.any(it => it.what == trouble.what and it.passes_left >= trouble.passes_left)
+  }
+
+  // Two of her letters are paired if they're a word's one wrong place. No other miss touches a pair.
+  spec known = (old @ear.scores).size
+  claim if copies.all(word => word.played.all(it => Int(it) < known)) {
+    every pair: Pair {
+      if was_mixed_up(pair, known, copies) {
+        @ear.pairs.any(it => it.what == pair and it.passes_left == 3)
+      }
+    }
+  }
+
+  claim every trouble in @ear.pairs {
+    (old @ear.pairs).has(trouble) or was_mixed_up(trouble.what, known, copies)
+  }
+
+  // Another tab may have erased the round's letters. No later round could clear its words.
+  if not copies.all(word => word.played.all(letter => @ear.knows(letter))) { return }
+  @ear.pair_up(copies.filter_map(word => word.only_miss()))
+  @words.record(copies)
+}
+
+spec fn was_mixed_up(pair: Pair, letters_known: Int, copies: [WordCopy]) -> Bool {
+  (a, b) = (pair.earlier, pair.later)
+  Int(a) < Int(b) < letters_known and any word in copies {
+    is_only_miss(Hearing { played: a, typed: b }, word)
+      or is_only_miss(Hearing { played: b, typed: a }, word)
+  }
 }
 
 // `earlier` has her earlier tries at the same round.

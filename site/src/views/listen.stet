@@ -60,6 +60,7 @@ fn hint(slip: Slip?, count: Int) -> Text {
     none => "There are {count} letters. Type ? for one that you miss."
     some(:blank) => "Here it is again. If you can't make out any of it, type ?."
     some(:too_long) => "Only {count} letters were played."
+    some(:word_count(typed)) => "Three words were played, and you typed {typed}."
     some(:stray(character)) => "“{character}” isn't a letter or a digit."
   }
 }
