@@ -136,33 +136,57 @@ fn in_place(meant: [Letter], tones: [Tone]) -> List<Run> {
 
 data Match { cost: Int, attempts: List<Attempt> }
 
-// Shares the tones out among the letters, in the way that needs the fewest mistakes to explain. So
-// a dropped or extra stroke spoils only its own letter.
 fn match_up(meant: [Letter], tones: [Tone], dot: Dot) -> Match {
   proved require not meant.is_empty()
   claim is_shared_out(result.attempts, meant, tones, dot)
 
-  // This has the best match of the letters so far to each number of tones.
-  var best: List<Match> = [Match { cost: 0, attempts: [] }]
+  sharing = share_out(meant, tones, dot)
+  var attempts = List<Attempt>(), from = 0
+  for done, letter in meant {
+    invariant from == sharing.counts[..done].sum()
+    invariant is_shared_out(attempts, meant[..done], tones[..from], dot)
+
+    to = from + sharing.counts[done]
+    attempt = judge(letter, tones[from..to], attempts, dot)
+    proof sharing_grows(attempts, attempt, meant[..done], tones[..from], dot)
+    attempts.push(attempt)
+    from = to
+  }
+
+  Match { cost: sharing.cost, attempts }
+}
+
+// `counts` has how many tones each letter gets.
+data Sharing { cost: Int, counts: List<Size> }
+
+// Shares the tones out among the letters, in the way that needs the fewest mistakes to explain. So
+// a dropped or extra stroke spoils only its own letter. This runs after every tone, so it only adds
+// up costs, and leaves the flags to `judge`.
+fn share_out(meant: [Letter], tones: [Tone], dot: Dot) -> Sharing {
+  proved require not meant.is_empty()
+  claim result.counts.size == meant.size and result.counts.sum() == tones.size
+
+  // This has the best sharing of each number of tones among the letters so far.
+  var best: List<Sharing> = [Sharing { cost: 0, counts: [] }]
   for done, letter in meant {
     invariant best.size == (if done == 0 { 1 } else { tones.size + 1 })
-    invariant every used, way in best {
-      is_shared_out(way.attempts, meant[..done], tones[..used], dot)
-    }
+    invariant every used, way in best { way.counts.size == done and way.counts.sum() == used }
 
     best = List.filled_by(tones.size + 1, to => {
-      ways = List.filled_by(
-        min(to + 1, best.size),
-        from => best[from].plus(letter, tones[from..to], dot, to == tones.size),
-      )
-      prove every from, way in ways {
-        is_shared_out(way.attempts, meant[..done + 1], tones[..to], dot)
-      } by {
-        added = way.attempts[way.attempts.size - 1]
-        sharing_grows(best[from].attempts, added, meant[..done], tones[..from], dot)
+      var start = 0, least = Int.max_value(), splits = 0
+      for from in reverse 0..=to {
+        invariant 0 <= start <= to and start < best.size
+
+        if from + 1 < to and is_long(tones[from + 1].gap, dot) { splits += 1 }
+        if from >= best.size { continue }
+        joins = if 0 < from < to and not is_long(tones[from].gap, dot) { 1 } else { 0 }
+        cost = best[from].cost
+          + fault_cost * (joins + splits)
+          + cost_of_strokes(letter, tones, from, to, dot)
+        if cost <= least { (start, least) = (from, cost) }
       }
 
-      ways.min_by(way => way.cost) else panic("a letter can always start at the first tone")
+      Sharing { cost: least, counts: best[start].counts + [to - start] }
     })
   }
 
@@ -177,44 +201,31 @@ const wrong_letter_cost = 6
 const left_out_cost = 3
 
 // A letter that she stopped in the middle of costs only its missing strokes.
-fn cost_of_wrong(letter: Letter, tones: [Tone], dot: Dot, ends_sending: Bool) -> Int {
-  surplus = (tones.size - letter.code.size).abs()
-  if tones.is_empty() { return left_out_cost + surplus }
-  is_begun = letter.marks().starts_with(tones.map(tone => mark_of(tone, dot)))
-  if ends_sending and is_begun { surplus } else { wrong_letter_cost + surplus }
+fn cost_of_strokes(letter: Letter, sent: [Tone], from: Int, to: Int, dot: Dot) -> Int {
+  missing = letter.code.size - (to - from)
+  if missing < 0 { return wrong_letter_cost - missing }
+  if from == to { return left_out_cost + missing }
+
+  tones = sent[from..to]
+  if mistimed_marks(letter, tones, 0, dot) is some(marks) {
+    return min(fault_cost * marks.size, wrong_letter_cost)
+  }
+
+  is_begun = to == sent.size and letter.marks().starts_with(tones.map(tone => mark_of(tone, dot)))
+  if is_begun { missing } else { wrong_letter_cost + missing }
 }
 
-fn Match.plus(self, letter: Letter, tones: [Tone], dot: Dot, ends_sending: Bool) -> Match {
-  claim result.attempts.last() is some(added)
-    and result.attempts == @attempts + [added]
-    and added.letter == letter
-    and added.tones == tones
-    and is_judged(added, @attempts, dot)
+fn judge(letter: Letter, tones: [Tone], earlier: [Attempt], dot: Dot) -> Attempt {
+  claim result.letter == letter and result.tones == tones and is_judged(result, earlier, dot)
 
-  start = @attempts.sum(attempt => attempt.tones.size)
-  previous = @attempts.last_where(attempt => not attempt.tones.is_empty())?.letter
+  start = earlier.sum(attempt => attempt.tones.size)
+  previous = earlier.last_where(attempt => not attempt.tones.is_empty())?.letter
   joins = fusion(previous, letter, tones, start, dot)
-  splits = splits_in(letter, tones, start, dot)
-  gap_cost = fault_cost * (joins.size + splits.size)
+  marks = mistimed_marks(letter, tones, start, dot)
+    else return Attempt { letter, tones, verdict: :wrong, faults: joins }
 
-  marks = mistimed_marks(letter, tones, start, dot) else {
-    wrong = Attempt { letter, tones, verdict: :wrong, faults: joins }
-    return Match {
-      cost: @cost + gap_cost + cost_of_wrong(letter, tones, dot, ends_sending),
-      attempts: @attempts + [wrong],
-    }
-  }
-
-  faults = (joins + splits + marks).sorted_by(fault => fault.at)
-  attempt = Attempt {
-    letter,
-    tones,
-    verdict: if faults.is_empty() { :clean } else { :mistimed },
-    faults,
-  }
-
-  mark_cost = min(fault_cost * marks.size, wrong_letter_cost)
-  Match { cost: @cost + gap_cost + mark_cost, attempts: @attempts + [attempt] }
+  faults = (joins + splits_in(letter, tones, start, dot) + marks).sorted_by(fault => fault.at)
+  Attempt { letter, tones, verdict: if faults.is_empty() { :clean } else { :mistimed }, faults }
 }
 
 fn fusion(previous: Letter?, letter: Letter, tones: [Tone], start: Int, dot: Dot) -> List<Fault> {
