@@ -51,7 +51,10 @@ fn choose_focus(progress: Progress, edit rng: Rng) -> Focus {
   if not heard.unheard().is_empty() { return :arrivals(heard.unheard()) }
 
   pair = rng.choice(troubles.pressing(heard.pairs)).map(it => Focus.pair(it.what))
-  rhythm = rng.choice(troubles.pressing(progress.hand.rhythms)).map(it => Focus.rhythm(it.what))
+
+  // No group can clear the gap between words.
+  rhythms = progress.hand.rhythms.filter(it => it.what != :word_gap)
+  rhythm = rng.choice(troubles.pressing(rhythms)).map(it => Focus.rhythm(it.what))
   (first, second) = if heard.copies % 2 == 0 { (pair, rhythm) } else { (rhythm, pair) }
   first else (second else :mixed)
 }

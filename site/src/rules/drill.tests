@@ -1,5 +1,5 @@
 import ./copying
-import ./helpers { learner, letters, tapped }
+import ./helpers { learner, letters, review_words, spaced, tapped }
 
 fn spelled(learned: Progress, seed: Int) -> Text {
   var rng = random.new(seed)
@@ -46,4 +46,16 @@ test "the weak letter comes up most, and no letter is left out" {
   for letter in "KMURESNA".bytes {
     expect 0 < text.bytes.count(it => it == letter) < text.bytes.count(it => it == 'P') / 2
   }
+}
+
+test "groups target the latest three rhythms other than the gap between words" {
+  var learned = learner(30)
+  learned.record_sending(sending.review(letters("QZJX"), tapped("--.---...----..-")), [])
+  learned.record_sending(review_words("US ME", spaced("US ME", [300])), [])
+  expect learned.hand.rhythms.size == 4 and learned.hand.rhythms[0].what == :word_gap
+
+  var rng = random.new(0)
+  focuses = List.filled_by(30, _ => next(learned, edit rng).focus)
+  due = learned.hand.rhythms[1..].map(it => Focus.rhythm(it.what))
+  expect focuses.all(it => due.has(it)) and due.all(it => focuses.has(it))
 }

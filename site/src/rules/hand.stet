@@ -3,6 +3,7 @@ import json { Json }
 import ./morse { Letter }
 import ./reading { Dot }
 import ./sending { Attempt, Review, Rhythm }
+import ./spacing
 import ./troubles { Trouble }
 
 const speeds_kept = 20
@@ -81,19 +82,30 @@ pub spec fn was_flagged(rhythm: Rhythm, review: Review) -> Bool {
   review.faults().any(it => it.rhythm == rhythm)
 }
 
-// Whether the first `count` attempts have a rhythm's letters side by side, with the right strokes.
+// Whether the first `count` attempts have a rhythm's letters side by side in one word, with the
+// right strokes. The gap between words needs those on both sides of every such gap.
 pub spec fn was_sent(rhythm: Rhythm, attempts: [Attempt], count: Int) -> Bool {
   any i in 0..count {
     match rhythm {
-      :fused(first, second) =>
-        is_made_out(first, attempts, i - 1) and is_made_out(second, attempts, i)
+      :fused(first, second) => is_made_out(first, attempts, i - 1)
+        and is_made_out(second, attempts, i)
+        and not starts_word(attempts, i)
       :split(letter) | :long_dot(letter) | :short_dash(letter) => is_made_out(letter, attempts, i)
+      :word_gap => starts_word(attempts, i) and every at in 1..attempts.size {
+        if starts_word(attempts, at) {
+          attempts[at - 1].verdict != :wrong and attempts[at].verdict != :wrong
+        }
+      }
     }
   }
 }
 
 spec fn is_made_out(letter: Letter, attempts: [Attempt], i: Int) -> Bool {
   0 <= i < attempts.size and attempts[i].letter == letter and attempts[i].verdict != :wrong
+}
+
+spec fn starts_word(attempts: [Attempt], i: Int) -> Bool {
+  0 < i < attempts.size and attempts[i].word != attempts[i - 1].word
 }
 
 // A wrong letter says nothing about her rhythm, for better or worse.
@@ -103,11 +115,12 @@ fn rhythms_tried(attempts: [Attempt]) -> List<Rhythm> {
   }
 
   var tried = List<Rhythm>()
+  if spacing.are_word_gaps_judged(attempts) { tried.push(:word_gap) }
   for i, attempt in attempts {
     if attempt.verdict == :wrong { continue }
     letter = attempt.letter
     tried.extend([:split(letter), :long_dot(letter), :short_dash(letter)])
-    if i > 0 and attempts[i - 1].verdict != :wrong {
+    if i > 0 and attempts[i - 1].verdict != :wrong and attempts[i - 1].word == attempt.word {
       tried.push(:fused(attempts[i - 1].letter, letter))
     }
   }

@@ -1,4 +1,4 @@
-import ./helpers { letters, tapped }
+import ./helpers { letters, review_words, spaced, tapped }
 
 // Each sending is a round of its own.
 fn after_sending(sendings: [(Str, Str)]) -> Hand {
@@ -46,4 +46,33 @@ test "her usual speed follows her latest sendings, and ignores one odd one" {
 
 test "a sending with no letter in it has no speed" {
   expect after_sending([("KM", ".")]).dots.is_empty()
+}
+
+const round = "USE SEEM SURE"
+
+fn counts(hand: Hand) -> List<(Rhythm, Int)> { hand.rhythms.map(it => (it.what, it.passes_left)) }
+
+test "a short gap between words lists that rhythm alone, and no letter is mistimed" {
+  var hand = Hand {}
+  hand.record(review_words(round, spaced(round, [700, each(499, 100)])), [])
+  expect counts(hand) == [(:word_gap, 3)]
+  expect hand.tally(:s) == Tally { clean: 3 } and (hand.sendings, hand.clean_sendings) == (1, 0)
+}
+
+test "the gap between words is sent right only when both gaps are judged" {
+  (sent, left) = each(("USE SEEM", 2), ("USE SEEM HURE", 2), ("USE SEEM SUKE", 1))
+  var hand = Hand { rhythms: [Trouble { what: :word_gap, passes_left: 2 }] }
+  hand.record(review_words(round, spaced(sent, [700, 700])), [])
+  expect counts(hand) == [(:word_gap, left)]
+}
+
+test "a gap between words doesn't pass for one between letters, nor a group's for a word's" {
+  rhythms: List<Rhythm> = [:word_gap, :fused(:s, :e), :fused(:e, :s)]
+  var hand = Hand { rhythms: rhythms.map(it => troubles.fresh(it)) }
+  clean = review_words(round, spaced(round, [700, 700]))
+  hand.record(clean, [])
+  hand.record(clean, [clean])
+  expect counts(hand) == [(:word_gap, 2), (:fused(:s, :e), 2), (:fused(:e, :s), 3)]
+  hand.record(sending.review(letters("KMURMK"), spaced("KMU RMK", [700])), [])
+  expect counts(hand)[0] == (:word_gap, 2)
 }

@@ -2,6 +2,7 @@ import random { Rng }
 import ./morse { Group, Letter }
 import ./copying { Hearing }
 import ./progress { Progress }
+import ./sending { Review }
 import ./timing { Tone }
 
 pub fn letters(text: Str) -> List<Letter> {
@@ -41,6 +42,24 @@ pub fn Fist.send(self, text: Str) -> List<Tone> {
 // A sketch in the textbook's proportions.
 pub fn tapped(sketch: Str, dot: Int = 100) -> List<Tone> {
   Fist { dot, dash: 3 * dot, inside: dot, letter: 3 * dot, word: 7 * dot }.tap(sketch)
+}
+
+// Words with dots of 100 ms, and these gaps between them.
+pub fn spaced(text: Str, word_gaps: [Int], letter_gap: Int = 300) -> List<Tone> {
+  var tones = List<Tone>()
+  for i, word in groups(text) {
+    var own = Fist(100, 300, 100, letter_gap).tap(sketch_of(word))
+    if i > 0 { own[0].gap = word_gaps[i - 1] }
+    tones += own
+  }
+
+  tones
+}
+
+pub fn review_words(text: Str, tones: [Tone]) -> Review {
+  words = groups(text)
+  breaks = List.filled_by(words.size - 1, i => words[..=i].sum(word => word.size))
+  sending.review(words.flat_map(word => word), tones, breaks: breaks)
 }
 
 // From 30 words a minute down to 4.

@@ -13,6 +13,7 @@ pub spec fn is_mistimed(fault: Fault, tones: [Tone], dot: Dot) -> Bool {
     :split(_) => fault.at > 0 and fault.ms == tone.gap and tone.gap >= 2 * dot
     :long_dot(_) => fault.ms == tone.length and tone.length >= 2 * dot
     :short_dash(_) => fault.ms == tone.length and tone.length < 2 * dot
+    :word_gap => false
   }
 }
 
@@ -21,12 +22,12 @@ pub spec fn are_judged(attempts: [Attempt], dot: Dot) -> Bool {
 }
 
 // Whether a letter has every flag that it's due and no other, and the verdict that follows. A wrong
-// letter can only be flagged for the gap before it.
+// letter can only be flagged for the gap before it, and no letter is fused to another word's.
 pub spec fn is_judged(attempt: Attempt, earlier: [Attempt], dot: Dot) -> Bool {
   opaque
   (letter, tones) = (attempt.letter, attempt.tones)
   start = earlier.sum(it => it.tones.size)
-  previous = earlier.last_where(it => not it.tones.is_empty())?.letter
+  previous = earlier.last_where(it => it.word == attempt.word and not it.tones.is_empty())?.letter
   is_made_out = has_right_strokes(letter, tones, dot)
   by_timing: Verdict = if attempt.faults.is_empty() { :clean } else { :mistimed }
   has_due_flags = every fault: Fault {
@@ -81,4 +82,33 @@ pub spec fn is_bad_mark(fault: Fault, letter: Letter, tones: [Tone], start: Int,
   } else {
     fault.rhythm == :long_dot(letter) and fault.ms >= 2 * dot
   }
+}
+
+// Whether a flag is on a gap between words that's too short, and gives its true length.
+pub spec fn is_run_together(fault: Fault, attempts: [Attempt], dot: Dot) -> Bool {
+  any i in 1..attempts.size {
+    is_measured(i, attempts)
+      and attempts[i].word != attempts[i - 1].word
+      and fault.rhythm == :word_gap
+      and fault.at == attempts[..i].sum(it => it.tones.size)
+      and fault.ms == attempts[i].tones[0].gap
+      and is_too_short(fault.ms, gaps_inside_words(attempts), dot)
+  }
+}
+
+// A gap is under one and a half times the middle one, or the shorter of two in the middle, just
+// when that's so of more than half of them. This holds of none if there are none.
+pub spec fn is_too_short(ms: Int, letter_gaps: [Int], dot: Dot) -> Bool {
+  ms < 5 * dot or 2 * letter_gaps.count(gap => 2 * ms < 3 * gap) > letter_gaps.size
+}
+
+pub spec fn gaps_inside_words(attempts: [Attempt]) -> [Int] {
+  range_list(1, attempts.size)
+    .filter(i => is_measured(i, attempts) and attempts[i].word == attempts[i - 1].word)
+    .map(i => attempts[i].tones[0].gap)
+}
+
+// Whether the gap before this letter is between two that had the right strokes.
+spec fn is_measured(i: Int, attempts: [Attempt]) -> Bool {
+  attempts[i - 1].verdict != :wrong and attempts[i].verdict != :wrong
 }

@@ -93,8 +93,9 @@ fn pooled_dot(found: [Run]) -> Dot? {
 
 // Measures her dot when the marks are those that she meant, however they came out. Her dots, her
 // dashes and her gaps inside letters each give a measure, and the middle one is taken, so that a
-// habit in one of them doesn't move the ruler that it's judged by.
-pub fn own_dot(meant: [Run]) -> Dot? {
+// habit in one of them doesn't move the ruler that it's judged by. `words` has the word that each
+// letter is in.
+pub fn own_dot(meant: [Run], words: [Int]) -> Dot? {
   samples = samples_in(meant)
   (by_dots, by_dashes) = (typical(samples.dots), typical(samples.dashes))
   by_gaps = typical(samples.inner_gaps)
@@ -105,22 +106,21 @@ pub fn own_dot(meant: [Run]) -> Dot? {
   has_one_mark = by_dots is none or by_dashes is none
   if has_one_mark and by_gaps is some(gap) and by_tones <= gap < 2 * by_tones { return by_tones }
 
-  measures = [by_dots, by_dashes, by_gaps, typical(samples.letter_gaps)].filter_map(it => it)
+  var letter_gaps = List<Int>()
+  for i in 1..meant.size {
+    if words[i] == words[i - 1] { letter_gaps.push(meant[i].tones[0].gap / 3) }
+  }
+
+  measures = [by_dots, by_dashes, by_gaps, typical(letter_gaps)].filter_map(it => it)
   if measures.size < 3 { by_tones } else { measures[..3].sorted()[1] }
 }
 
 // The length of a dot, going by each tone and gap.
-data Samples {
-  dots: List<Int> = [],
-  dashes: List<Int> = [],
-  inner_gaps: List<Int> = [],
-  letter_gaps: List<Int> = [],
-}
+data Samples { dots: List<Int> = [], dashes: List<Int> = [], inner_gaps: List<Int> = [] }
 
 fn samples_in(letters: [Run]) -> Samples {
   var samples = Samples {}
-  for place, run in letters {
-    if place > 0 { samples.letter_gaps.push(run.tones[0].gap / 3) }
+  for run in letters {
     for i, tone in run.tones {
       if i > 0 { samples.inner_gaps.push(tone.gap) }
       match run.marks[i] {

@@ -1,42 +1,60 @@
 // Compares what the learner tapped with the letters that she meant, and finds the timing faults.
 import json { Json }
 import ./judgment {
-  are_judged, has_right_strokes, is_bad_mark, is_fusion, is_judged, is_mistimed, is_split,
+  are_judged, has_right_strokes, is_bad_mark, is_fusion, is_judged, is_mistimed, is_run_together,
+  is_split,
 }
 import ./morse { Letter }
 import ./reading { Dot, Run, is_long, mark_of }
+import ./spacing
 import ./timing { Tone }
 
 part proofs/sending
 
-// The four ways in which timing can change what a listener hears.
-pub type Rhythm = fused(Letter, Letter) | split(Letter) | long_dot(Letter) | short_dash(Letter)
+// The five ways in which timing can change what a listener hears.
+pub type Rhythm =
+  | fused(Letter, Letter)
+  | split(Letter)
+  | long_dot(Letter)
+  | short_dash(Letter)
+  | word_gap
+
 pub Rhythm is Json
 
 pub fn Rhythm.letters(self) -> List<Letter> {
   match self {
     :fused(first, second) => [first, second]
     :split(letter) | :long_dot(letter) | :short_dash(letter) => [letter]
+    :word_gap => []
   }
 }
 
-pub fn Rhythm.is_in_gap(self) -> Bool { self is :fused(_, _) | :split(_) }
+pub fn Rhythm.is_in_gap(self) -> Bool { self is :fused(_, _) | :split(_) | :word_gap }
 
 // `at` is the index of the tone that's at fault, or that follows the gap at fault.
 pub data Fault { rhythm: Rhythm, at: Int, ms: Int }
 
 // A letter is mistimed if the right strokes were there, and wrong if they weren't.
 pub type Verdict = clean | mistimed | wrong
-pub data Attempt { letter: Letter, tones: List<Tone>, verdict: Verdict, faults: List<Fault> }
 
-pub data Review { tones: List<Tone>, dot: Dot, attempts: List<Attempt> }
+// `word` counts from 0, and a round of groups is all one word.
+pub data Attempt {
+  letter: Letter,
+  word: Int,
+  tones: List<Tone>,
+  verdict: Verdict,
+  faults: List<Fault>,
+}
+
+// A short gap between words is no letter's fault, so it's kept apart from the attempts.
+pub data Review { tones: List<Tone>, dot: Dot, attempts: List<Attempt>, short_gaps: List<Fault> }
 
 pub fn Review.faults(self) -> List<Fault> {
   claim every fault: Fault {
-    result.has(fault) == @attempts.any(it => it.faults.has(fault))
+    result.has(fault) == (@short_gaps.has(fault) or @attempts.any(it => it.faults.has(fault)))
   }
 
-  @attempts.flat_map(attempt => attempt.faults)
+  (@short_gaps + @attempts.flat_map(attempt => attempt.faults)).sorted_by(fault => fault.at)
 }
 
 // Each is listed once, in the order that they first went wrong.
@@ -53,7 +71,9 @@ pub fn Review.faulty_rhythms(self) -> List<Rhythm> {
   rhythms
 }
 
-pub fn Review.is_clean(self) -> Bool { @attempts.all(attempt => attempt.verdict == :clean) }
+pub fn Review.is_clean(self) -> Bool {
+  @short_gaps.is_empty() and @attempts.all(attempt => attempt.verdict == :clean)
+}
 
 pub fn Review.wrong(self) -> List<Attempt> {
   @attempts.filter(attempt => attempt.verdict == :wrong)
@@ -64,53 +84,67 @@ pub fn Review.has_speed(self) -> Bool { @attempts.any(attempt => attempt.verdict
 
 pub fn Review.read_as(self) -> Text { reading.text_of(reading.runs(@tones, @dot)) }
 
-pub fn review(meant: [Letter], tones: [Tone]) -> Review {
+// `breaks` has the index of each letter that begins a later word.
+pub fn review(meant: [Letter], tones: [Tone], breaks: [Int] = []) -> Review {
   require not meant.is_empty()
 
   // Each letter is judged once, and each tone counts toward just one of them, in order.
   claim result.attempts.map(it => it.letter) == meant
+  claim every i, attempt in result.attempts { attempt.word == breaks.count(at => at <= i) }
   claim result.tones == tones and result.attempts.flat_map(it => it.tones) == tones
 
   // Each letter has just the flags and the verdict that its tones deserve.
   claim are_judged(result.attempts, result.dot)
 
-  // She's never blamed for a tone or a gap that was well timed, or that she didn't send.
-  claim every fault in result.faults() { is_mistimed(fault, tones, result.dot) }
+  // A gap between words is flagged just when it's too short by her own sending.
+  claim every fault: Fault {
+    (result.faults().has(fault) and fault.rhythm == :word_gap)
+      == is_run_together(fault, result.attempts, result.dot)
+  }
+
+  // She's never blamed for any other tone or gap that was well timed, or that she didn't send.
+  claim every fault in result.faults() {
+    fault.rhythm == :word_gap or is_mistimed(fault, tones, result.dot)
+  }
 
   // She's never told that she sent cleanly if there's a flag, or a stroke too many or too few.
   claim if result.is_clean() {
     result.faults().is_empty() and result.attempts.all(it => it.tones.size == it.letter.code.size)
   }
 
-  dot = measure_dot(meant, tones)
-  attempts = match_up(meant, tones, dot).attempts
+  dot = measure_dot(meant, tones, breaks)
+  attempts = match_up(meant, tones, breaks, dot).attempts
   proof flags_are_mistimed(attempts, dot)
-  Review { tones, dot, attempts }
+  Review { tones, dot, attempts, short_gaps: spacing.short_gaps(attempts, dot) }
 }
 
+fn word_at(index: Int, breaks: [Int]) -> Int { breaks.count(at => at <= index) }
+
 // This also works partway through a round.
-pub fn measure_dot(meant: [Letter], tones: [Tone]) -> Dot {
+pub fn measure_dot(meant: [Letter], tones: [Tone], breaks: [Int] = []) -> Dot {
   require not meant.is_empty()
 
   placed = in_place(meant, tones)
-  implied = reading.own_dot(placed) else 1  // With no tones, any dot will do.
+  words = List.filled_by(placed.size, i => word_at(i, breaks))
+  implied = reading.own_dot(placed, words) else 1  // With no tones, any dot will do.
   if reading.runs(tones, implied) == placed { return implied }
 
   // A rough dot is enough to tell which tones belong to which letter. It's then known what each
   // tone was meant to be, which gives a better measure.
-  rough = rough_dot(meant, tones, implied)
-  made_out = match_up(meant, tones, rough).attempts.filter(attempt => attempt.verdict != :wrong)
+  rough = rough_dot(meant, tones, breaks, implied)
+  made_out =
+    match_up(meant, tones, breaks, rough).attempts.filter(attempt => attempt.verdict != :wrong)
   runs = made_out.map(attempt => Run { tones: attempt.tones, marks: attempt.letter.marks() })
-  reading.own_dot(runs) else rough
+  reading.own_dot(runs, made_out.map(attempt => attempt.word)) else rough
 }
 
 // Chooses between the dot that the round's letters imply and a guess from the tones alone,
 // which can take dashes with open gaps for slow dots.
-fn rough_dot(meant: [Letter], tones: [Tone], implied: Dot) -> Dot {
+fn rough_dot(meant: [Letter], tones: [Tone], breaks: [Int], implied: Dot) -> Dot {
   proved require not meant.is_empty()
 
   // Faults in the gaps alone cast no doubt on the implied dot.
-  as_meant = match_up(meant, tones, implied)
+  as_meant = match_up(meant, tones, breaks, implied)
   faults = as_meant.attempts.flat_map(attempt => attempt.faults)
   is_whole = as_meant.attempts.all(attempt => attempt.verdict != :wrong)
   if is_whole and faults.all(fault => fault.rhythm.is_in_gap()) { return implied }
@@ -118,7 +152,7 @@ fn rough_dot(meant: [Letter], tones: [Tone], implied: Dot) -> Dot {
   // With too few tones or too many, they may not be in their places.
   guess = reading.guess_dot(tones, implied)
   if tones.size != morse.count_marks(meant) and not faults.is_empty() { return guess }
-  if match_up(meant, tones, guess).cost < as_meant.cost { guess } else { implied }
+  if match_up(meant, tones, breaks, guess).cost < as_meant.cost { guess } else { implied }
 }
 
 // Takes each tone for the stroke that belongs in its place.
@@ -136,18 +170,19 @@ fn in_place(meant: [Letter], tones: [Tone]) -> List<Run> {
 
 data Match { cost: Int, attempts: List<Attempt> }
 
-fn match_up(meant: [Letter], tones: [Tone], dot: Dot) -> Match {
+fn match_up(meant: [Letter], tones: [Tone], breaks: [Int], dot: Dot) -> Match {
   proved require not meant.is_empty()
   claim is_shared_out(result.attempts, meant, tones, dot)
+  claim every i, attempt in result.attempts { attempt.word == word_at(i, breaks) }
 
-  sharing = share_out(meant, tones, dot)
+  sharing = share_out(meant, tones, breaks, dot)
   var attempts = List<Attempt>(), from = 0
   for done, letter in meant {
     invariant from == sharing.counts[..done].sum()
     invariant is_shared_out(attempts, meant[..done], tones[..from], dot)
 
     to = from + sharing.counts[done]
-    attempt = judge(letter, tones[from..to], attempts, dot)
+    attempt = judge(letter, word_at(done, breaks), tones[from..to], attempts, dot)
     proof sharing_grows(attempts, attempt, meant[..done], tones[..from], dot)
     attempts.push(attempt)
     from = to
@@ -157,21 +192,22 @@ fn match_up(meant: [Letter], tones: [Tone], dot: Dot) -> Match {
 }
 
 // `counts` has how many tones each letter gets.
-data Sharing { cost: Int, counts: List<Size> }
+data Sharing { cost: Int, crowding: F64, counts: List<Size> }
 
 // Shares the tones out among the letters, in the way that needs the fewest mistakes to explain. So
 // a dropped or extra stroke spoils only its own letter. This runs after every tone, so it only adds
 // up costs, and leaves the flags to `judge`.
-fn share_out(meant: [Letter], tones: [Tone], dot: Dot) -> Sharing {
+fn share_out(meant: [Letter], tones: [Tone], breaks: [Int], dot: Dot) -> Sharing {
   proved require not meant.is_empty()
   claim result.counts.size == meant.size and result.counts.sum() == tones.size
 
   // This has the best sharing of each number of tones among the letters so far.
-  var best: List<Sharing> = [Sharing { cost: 0, counts: [] }]
+  var best: List<Sharing> = [Sharing { cost: 0, crowding: 0.0, counts: [] }]
   for done, letter in meant {
     invariant best.size == (if done == 0 { 1 } else { tones.size + 1 })
     invariant every used, way in best { way.counts.size == done and way.counts.sum() == used }
 
+    ends_word = breaks.has(done + 1)
     best = List.filled_by(tones.size + 1, to => {
       var start = 0, least = Int.max_value(), splits = 0
       for from in reverse 0..=to {
@@ -183,14 +219,25 @@ fn share_out(meant: [Letter], tones: [Tone], dot: Dot) -> Sharing {
         cost = best[from].cost
           + fault_cost * (joins + splits)
           + cost_of_strokes(letter, tones, from, to, dot)
-        if cost <= least { (start, least) = (from, cost) }
+        if cost < least or (cost == least and best[from].crowding <= best[start].crowding) {
+          (start, least) = (from, cost)
+        }
       }
 
-      Sharing { cost: least, counts: best[start].counts + [to - start] }
+      crowding = best[start].crowding + (if ends_word { crowding_at(to, tones) } else { 0.0 })
+      Sharing { cost: least, crowding, counts: best[start].counts + [to - start] }
     })
   }
 
   best[tones.size]
+}
+
+// Where mistakes can't decide, as when an E of SEE EMU is left out, words end at her widest gaps.
+// One tight gap outweighs two fair ones, and stopping early is likelier than skipping a first word.
+fn crowding_at(end: Int, tones: [Tone]) -> F64 {
+  if end == tones.size { return 0.0 }
+  gap = if end == 0 { 60_000.0 } else { F64(max(tones[end].gap, 1)) }
+  1.0 / (gap * gap)
 }
 
 // Two timing faults cost more than a wrong letter, so that MK for KM counts as wrong letters.
@@ -215,17 +262,24 @@ fn cost_of_strokes(letter: Letter, sent: [Tone], from: Int, to: Int, dot: Dot) -
   if is_begun { missing } else { wrong_letter_cost + missing }
 }
 
-fn judge(letter: Letter, tones: [Tone], earlier: [Attempt], dot: Dot) -> Attempt {
-  claim result.letter == letter and result.tones == tones and is_judged(result, earlier, dot)
+fn judge(letter: Letter, word: Int, tones: [Tone], earlier: [Attempt], dot: Dot) -> Attempt {
+  claim result.letter == letter and result.word == word and result.tones == tones
+  claim is_judged(result, earlier, dot)
 
   start = earlier.sum(attempt => attempt.tones.size)
-  previous = earlier.last_where(attempt => not attempt.tones.is_empty())?.letter
+  previous = earlier.last_where(it => it.word == word and not it.tones.is_empty())?.letter
   joins = fusion(previous, letter, tones, start, dot)
   marks = mistimed_marks(letter, tones, start, dot)
-    else return Attempt { letter, tones, verdict: :wrong, faults: joins }
+    else return Attempt { letter, word, tones, verdict: :wrong, faults: joins }
 
   faults = (joins + splits_in(letter, tones, start, dot) + marks).sorted_by(fault => fault.at)
-  Attempt { letter, tones, verdict: if faults.is_empty() { :clean } else { :mistimed }, faults }
+  Attempt {
+    letter,
+    word,
+    tones,
+    verdict: if faults.is_empty() { :clean } else { :mistimed },
+    faults,
+  }
 }
 
 fn fusion(previous: Letter?, letter: Letter, tones: [Tone], start: Int, dot: Dot) -> List<Fault> {

@@ -11,6 +11,7 @@ pub fn rhythm_name(rhythm: Rhythm) -> Text {
     :split(letter) => "keeping {letter.symbol} together"
     :long_dot(letter) => "short dots in {letter.symbol}"
     :short_dash(letter) => "full dashes in {letter.symbol}"
+    :word_gap => "the gap between words"
   }
 }
 
@@ -20,6 +21,7 @@ pub fn what_happened(rhythm: Rhythm) -> Text {
     :split(letter) => "A long gap split {letter.symbol} apart."
     :long_dot(letter) => "A long dot in {letter.symbol} became a dash."
     :short_dash(letter) => "A short dash in {letter.symbol} became a dot."
+    :word_gap => "Two words ran together."
   }
 }
 
