@@ -50,6 +50,8 @@ pub fn Ear.new() -> Ear { Ear { scores: [Score {}, Score {}], pairs: [], copies:
 
 pub fn Ear.knows(self, letter: Letter) -> Bool { Int(letter) < @scores.size }
 
+pub fn Ear.knows_all(self, letters: [Letter]) -> Bool { letters.all(letter => @knows(letter)) }
+
 pub fn Ear.known(self) -> List<Letter> { Letter.all.filter(letter => @knows(letter)) }
 
 pub fn Ear.newest(self) -> Letter { Letter.all[@scores.size - 1] }

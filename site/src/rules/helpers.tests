@@ -1,6 +1,7 @@
 import random { Rng }
 import ./morse { Group, Letter }
 import ./copying { Hearing }
+import ./drill { Drill }
 import ./progress { Progress }
 import ./sending { Review }
 import ./timing { Tone }
@@ -56,11 +57,9 @@ pub fn spaced(text: Str, word_gaps: [Int], letter_gap: Int = 300) -> List<Tone> 
   tones
 }
 
-pub fn review_words(text: Str, tones: [Tone]) -> Review {
-  words = groups(text)
-  breaks = List.filled_by(words.size - 1, i => words[..=i].sum(word => word.size))
-  sending.review(words.flat_map(word => word), tones, breaks: breaks)
-}
+pub fn round_of(text: Str) -> Drill { Drill { mode: :words, groups: groups(text), focus: :mixed } }
+
+pub fn review_words(text: Str, tones: [Tone]) -> Review { round_of(text).review(tones) }
 
 // From 30 words a minute down to 4.
 pub type HumanDot = Int where 40 <= it <= 300
@@ -119,5 +118,11 @@ pub fn learner(letter_count: Int) -> Progress {
     learned.record_copy(learned.ear.known().map(it => Hearing { played: it, typed: it }))
   }
 
+  learned
+}
+
+pub fn word_learner(letter_count: Int) -> Progress {
+  var learned = learner(letter_count)
+  learned.choose(:words)
   learned
 }

@@ -7,10 +7,23 @@ import ./morse { Letter }
 import ./sending { Review, Rhythm }
 import ./word_copying { WordCopy, WordRecord, is_only_miss }
 
+// What a round is made of.
+pub table Mode | title: Str {
+  groups | "Groups"
+  words | "Words"
+}
+
+pub Mode is Json
+
+pub const letters_for_words = 6
+
 pub type Progress {
   pub readonly ear: Ear,
   pub readonly hand: Hand,
   pub readonly words: WordRecord = WordRecord {},
+
+  // Her choice is kept here, and not with the settings, so that it's erased with her letters.
+  pub readonly mode: Mode = :groups,
 }
   // These cover any method that's added later.
   claim every method except [record_copy, record_words] { identical(@ear, old @ear) }
@@ -19,6 +32,19 @@ pub type Progress {
 pub Progress is Json
 
 pub fn Progress.new() -> Progress { Progress { ear: Ear(), hand: Hand {} } }
+
+pub fn Progress.is_open(self, mode: Mode) -> Bool {
+  mode == :groups or @ear.scores.size >= letters_for_words
+}
+
+pub fn Progress.choose(edit self, mode: Mode) {
+  if @is_open(mode) { @mode = mode }
+}
+
+// Only a group can score a new letter, so one comes first.
+pub fn Progress.next_mode(self) -> Mode {
+  if @is_open(@mode) and @ear.unheard().is_empty() { @mode } else { :groups }
+}
 
 pub fn Progress.record_copy(edit self, hearings: [Hearing]) {
   // A hearing mistake is never held against her sending.
@@ -51,7 +77,7 @@ pub fn Progress.record_words(edit self, copies: [WordCopy]) {
   }
 
   // Another tab may have erased the round's letters. No later round could clear its words.
-  if not copies.all(word => word.played.all(letter => @ear.knows(letter))) { return }
+  if not copies.all(word => @ear.knows_all(word.played)) { return }
   @ear.pair_up(copies.filter_map(word => word.only_miss()))
   @words.record(copies)
 }
