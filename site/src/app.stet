@@ -26,6 +26,8 @@ claim never uses sound.play_back except [SendPanel]
 // Only the form for her copy scores her listening, so no keying, starting over or skipping does.
 claim never uses Ear.record except [saved.record_copy]
 claim never uses saved.record_copy except [round.check]
+claim never uses Ear.pair_up except [saved.record_words]
+claim never uses saved.record_words except [round.check]
 claim never uses round.check except [CopyForm]
 
 // Her listening record is started afresh only by erasing it, once she has agreed to that.
@@ -35,8 +37,10 @@ claim before saved.erase_progress() { dialog.confirm returned true }
 // There's no other way to change what's saved.
 claim never uses Storage.set except [
   saved.record_copy,
+  saved.record_words,
   saved.record_sending,
   saved.erase_progress,
+  saved.choose_mode,
   saved.set_speed,
   saved.set_pitch,
   saved.set_volume,

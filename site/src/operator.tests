@@ -48,6 +48,17 @@ pub fn answer(tab: BrowserTab, text: Str) {
   tab.press("enter")
 }
 
+// Copies what the page played last as words, which end at the longer of its two long gaps.
+pub fn heard_words() -> List<Text> {
+  gaps = last_tones().map(tone => tone.gap).filter(gap => gap > 60)
+  var text: Text = heard()[..1]
+  for i, gap in gaps {
+    text += "{if gap == gaps.min() { "" } else { " " }}{heard()[i + 1..i + 2]}"
+  }
+
+  text.split(' ').list().map(word => "{word}")
+}
+
 // Starts a round and copies its group right, which it returns.
 pub fn copy_first(tab: BrowserTab) -> Text {
   tab.click("Start listening")

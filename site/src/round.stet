@@ -6,13 +6,12 @@ import ./rules/drill { Drill }
 import ./rules/morse { Letter }
 import ./rules/sending { Review }
 import ./rules/timing { Tone }
+import ./rules/word_copying { WordCopy }
 import ./saved
 import ./sound
 
-// No drill needs more than 30 tones.
-const most_tones = 40
-
-pub type Stage = resting | copying(Drill) | copied(Drill, List<Hearing>)
+pub type Marks = letters(List<Hearing>) | words(List<WordCopy>)
+pub type Stage = resting | copying(Drill) | copied(Drill, Marks)
 
 pub var stage = Stage.resting
 pub var answer = ""
@@ -21,6 +20,9 @@ live letters = match @stage {
   :resting => List<Letter>()
   :copying(current) | :copied(current, _) => current.letters()
 }
+
+// A try ends by itself ten tones past what it needs. No group needs more than 30.
+live most_tones = max(morse.count_marks(@letters), 30) + 10
 
 // The tones of the try that she's in the middle of, and the review of the one that she has
 // finished.
@@ -42,10 +44,25 @@ pub fn set_answer(text: Str) { @answer = text }
 
 // A drill is scored just once, however often it's played.
 pub fn check() -> Slip? {
+  // Words never reach her letters' scores.
+  claim if old @stage is :copying(current) and current.mode == :words {
+    saved.record_copy never called
+  }
+
   :copying(current) = @stage else return none
-  hearings = copying.mark(current.letters(), @answer) catch slip { return slip }
-  saved.record_copy(hearings)
-  @stage = :copied(current, hearings)
+  match current.mode {
+    :groups => {
+      hearings = copying.mark(current.letters(), @answer) catch slip { return slip }
+      saved.record_copy(hearings)
+      @stage = :copied(current, :letters(hearings))
+    }
+    :words => {
+      copies = word_copying.mark(current.groups, @answer) catch slip { return slip }
+      saved.record_words(copies)
+      @stage = :copied(current, :words(copies))
+    }
+  }
+
   none
 }
 
@@ -74,7 +91,7 @@ task rest_if_erased {
 pub fn add_tone(tone: Tone) {
   @review = none
   @tapped.push(tone)
-  if @tapped.size == most_tones { finish_sending() }
+  if @tapped.size == @most_tones { finish_sending() }
 }
 
 pub fn clear_sending() {
@@ -85,7 +102,7 @@ pub fn clear_sending() {
 pub fn finish_sending() {
   :copied(current, _) = @stage else return
   if @tapped.is_empty() or keying.held is not none { return }
-  found = sending.review(current.letters(), @tapped)
+  found = current.review(@tapped)
   saved.record_sending(found, @tries)
   @tries.push(found)
   @review = found
@@ -98,11 +115,10 @@ task finish_after_silence {
   restart on @tapped
 
   :copied(current, _) = @stage else return
-  meant = current.letters()
-  if @tapped.size < morse.count_marks(meant) { return }
+  if @tapped.size < morse.count_marks(current.letters()) { return }
 
   // After an extra stroke early on, the count is reached before the last letter is over.
-  so_far = sending.review(meant, @tapped)
+  so_far = current.review(@tapped)
   await sleep(if so_far.attempts.last()?.verdict == :wrong { 4s } else { 1.2s })
   finish_sending()
 }

@@ -2,9 +2,10 @@
 import json { Json }
 import storage
 import ./rules/copying { Hearing }
-import ./rules/progress { Progress }
+import ./rules/progress { Mode, Progress }
 import ./rules/sending { Review }
 import ./rules/timing { Speed }
+import ./rules/word_copying { WordCopy }
 import ./speaker { Pitch, Voice, Volume }
 
 pub data Settings is Json { speed: Speed = 8, voice: Voice = Voice {} }
@@ -20,11 +21,15 @@ pub live settings = @settings_slot.value
 
 pub fn record_copy(hearings: [Hearing]) { @progress_slot.change(it => it.record_copy(hearings)) }
 
+pub fn record_words(copies: [WordCopy]) { @progress_slot.change(it => it.record_words(copies)) }
+
 pub fn record_sending(review: Review, earlier: [Review]) {
   @progress_slot.change(it => it.record_sending(review, earlier))
 }
 
 pub fn erase_progress() { @progress_slot.set(Progress()) }
+
+pub fn choose_mode(mode: Mode) { @progress_slot.change(it => it.choose(mode)) }
 
 pub fn set_speed(speed: Speed) { @settings_slot.change(it => it.speed = speed) }
 

@@ -8,7 +8,7 @@ import ./timing { Tone }
 import ./troubles
 import ./words { Word, is_call_sign }
 
-pub const words_in_round = 3
+const words_in_round = 3
 
 pub type Focus = mixed | arrivals(List<Letter>) | pair(Pair) | rhythm(Rhythm)
 

@@ -9,8 +9,8 @@ import ./word_copying { WordCopy, WordRecord, is_only_miss }
 
 // What a round is made of.
 pub table Mode | title: Str {
-  groups | "Groups"
-  words | "Words"
+  groups       | "Groups"
+  words        | "Words"
 }
 
 pub Mode is Json
@@ -62,7 +62,8 @@ pub fn Progress.record_words(edit self, copies: [WordCopy]) {
     @ear.pairs.any(it => it.what == trouble.what and it.passes_left >= trouble.passes_left)
   }
 
-  // Two of her letters are paired if they're a word's one wrong place. No other miss touches a pair.
+  // Two of her letters are paired if they're a word's one wrong place. No other miss touches a
+  // pair.
   spec known = (old @ear.scores).size
   claim if copies.all(word => word.played.all(it => Int(it) < known)) {
     every pair: Pair {

@@ -47,3 +47,13 @@ input {
 .hearings small { color: var(--success); font-size: 0.8rem }
 .hearings .missed { border-color: var(--destructive); background: var(--destructive-soft) }
 .hearings .missed small { color: var(--destructive) }
+
+/* These are the same for every round of words, so that they give no length away. */
+.lamps .word { width: 3.6rem; border-radius: 0.8rem }
+.of-words { flex-wrap: wrap; justify-content: center; width: min(100%, 34rem) }
+.of-words input { flex-basis: 20rem; font-size: min(1.8rem, 6vw); letter-spacing: 0.05em }
+.of-words button { min-height: 2.5rem }
+
+.hearings .word { flex-basis: 13rem; align-content: start; padding-inline: 0.25rem; font-size: 1rem }
+.word b { font-size: min(2.25rem, 6vw) }
+.word small { overflow-wrap: anywhere; text-align: center }

@@ -1,9 +1,10 @@
 // The ear's half of a round: the form for her copy, and then how it was marked.
 import icons { Icon }
-import ../round
+import ../round { Marks }
 import ../rules/copying { Hearing, Slip }
 import ../rules/drill { Drill }
 import ../rules/morse { Letter }
+import ../rules/word_copying { WordCopy }
 import ../sound
 import ./parts { Code, KeyHint, PlayButton }
 import ./wording
@@ -30,7 +31,7 @@ pub view CopyForm(drill: Drill) {
     </header>
     <form on.submit={submit()}>
       <Lamps drill={drill}/>
-      <div class="answer">
+      <div class="answer" class.of-words={drill.mode == :words}>
         <input
           id="copy"
           aria-label="Your copy"
@@ -49,58 +50,91 @@ pub view CopyForm(drill: Drill) {
         <button class="primary">"Check"<KeyHint name="Enter"/></button>
       </div>
       <p id="copy-hint" role="status" class={if @slip is none { "muted" } else { "warning" }}>
-        {hint(@slip, drill.letters().size)}
+        {hint(@slip, drill)}
       </p>
     </form>
   </section>
 }
 
-fn hint(slip: Slip?, count: Int) -> Text {
+fn hint(slip: Slip?, drill: Drill) -> Text {
+  (count, is_words) = (drill.letters().size, drill.mode == :words)
   match slip {
+    none if is_words =>
+      "Type three words, with spaces between. Type ? for a letter or a word that you miss."
     none => "There are {count} letters. Type ? for one that you miss."
+    some(:blank) if is_words => "Here it is again. Type ? for each word that you can't make out."
     some(:blank) => "Here it is again. If you can't make out any of it, type ?."
     some(:too_long) => "Only {count} letters were played."
-    some(:word_count(typed)) => "Three words were played, and you typed {typed}."
+    some(:word_count(typed)) => "Three words were played, and you typed {typed}. Put spaces between them, and ? for one that you missed."
     some(:stray(character)) => "“{character}” isn't a letter or a digit."
   }
 }
 
-// There's a lamp for each letter. They don't flash its rhythm, or she'd learn to copy by eye.
+// There's a lamp for each letter. They don't flash its rhythm, or she'd learn to copy by eye. A
+// word has just one lamp, which keeps its length from her.
 view Lamps(drill: Drill) {
   live lit = if sound.playing == drill.groups { sound.letters_begun } else { 0 }
 
   <div class="lamps" aria-hidden="true">
-    for i in 0..drill.letters().size {
-      <i class.lit={i < @lit} class.new-group={drill.starts_later_group(i)}></i>
+    if drill.mode == :words {
+      for start in [0] + drill.breaks() { <i class="word" class.lit={start < @lit}></i> }
+    } else {
+      for i in 0..drill.letters().size {
+        <i class.lit={i < @lit} class.new-group={drill.starts_later_group(i)}></i>
+      }
     }
   </div>
 }
 
-pub view CopyResult(drill: Drill, hearings: List<Hearing>) {
+pub view CopyResult(drill: Drill, marks: Marks) {
+  live score = match marks {
+    :letters(hearings) => "{copying.count_right(hearings)} of {hearings.size}"
+    :words(copies) => "{copies.count(it => it.is_right())} of {copies.size}"
+  }
+
   <section class="panel ear" aria-label="Ear">
     <header>
       <h2 id="copy-verdict">
-        <Icon name={icons.ear}/>"You copied {copying.count_right(hearings)} of {hearings.size}"
+        <Icon name={icons.ear}/>"You copied {@score}"
       </h2>
       <div class="row">
-        for i, (played, typed) in mix_ups(hearings) key i {
+        for i, (played, typed) in mix_ups(marks) key i {
           <PlayButton groups={[[played, typed]]}>"{played.symbol}, then {typed.symbol}"</PlayButton>
         }
         <PlayButton groups={drill.groups}>"Play again"</PlayButton>
       </div>
     </header>
     <ol class="hearings">
-      for i, hearing in hearings key i {
-        <li class.missed={not hearing.is_right()} class.new-group={drill.starts_later_group(i)}>
-          <b>{hearing.played.symbol}</b>
-          <Code letter={hearing.played}/>
-          <small>{remark(hearing)}</small>
-        </li>
+      match marks {
+        :letters(hearings) => for i, hearing in hearings key i {
+          <li class.missed={not hearing.is_right()} class.new-group={drill.starts_later_group(i)}>
+            <b>{hearing.played.symbol}</b>
+            <Code letter={hearing.played}/>
+            <small>{remark(hearing)}</small>
+          </li>
+        }
+        :words(copies) => for i, word in copies key i { <MarkedWord word={word}/> }
       }
     </ol>
     // This would give the letters away if it showed any sooner.
     if wording.purpose(drill.focus) is some(purpose) { <p class="purpose muted">{purpose}</p> }
   </section>
+}
+
+view MarkedWord(word: WordCopy) {
+  live spelled = morse.spell(word.played)
+
+  <li class="word" class.missed={not word.is_right()}>
+    <b>{@spelled}</b>
+    if word.is_right() {
+      <small>"right"</small>
+    } else {
+      <small>"you typed {word.typed.map(it => "{it?.symbol else "?"}").join("")}"</small>
+      <PlayButton groups={[word.played]}>
+        "Play" <span class="sr-only">" {@spelled}"</span>
+      </PlayButton>
+    }
+  </li>
 }
 
 fn remark(hearing: Hearing) -> Text {
@@ -109,7 +143,12 @@ fn remark(hearing: Hearing) -> Text {
 }
 
 // Each two letters that she mixed up, once.
-fn mix_ups(hearings: [Hearing]) -> List<(Letter, Letter)> {
+fn mix_ups(marks: Marks) -> List<(Letter, Letter)> {
+  hearings = match marks {
+    :letters(all) => all
+    :words(copies) => copies.filter_map(word => word.only_miss())
+  }
+
   var found = List<(Letter, Letter)>()
   for hearing in hearings {
     (played, typed) = (hearing.played, hearing.typed else continue)

@@ -1,7 +1,8 @@
 import test_tabs { css, open_tab, wait }
-import ../operator { FakeSpeaker, answer, heard, open_as }
-import ../rules/helpers { learner }
+import ../operator { FakeSpeaker, answer, heard, heard_words, last_tones, open_as }
+import ../rules/helpers { learner, word_learner }
 import ../speaker { Speaker }
+import ../rules/timing
 
 with test_tabs, Speaker = FakeSpeaker {}
 
@@ -71,4 +72,74 @@ test "a wrong letter that could stand for several is a plain miss" {
   expect tab.texts(css(".hearings small")) == ["right", "missed", "missed", "missed", "right"]
   expect tab.texts(css(`[aria-label="Ear"] button`)) == ["Play again"]
   expect tab.count(css("#pairs .name")) == 0
+}
+
+test "nothing shows a word's length before she answers" {
+  tab = open_as(word_learner(36))
+  tab.click("Start listening")
+  (shown, lengths) = (tab.texts(css(`[aria-label="Ear"]`)), heard_words().map(word => word.size))
+  while heard_words().sum(word => word.size) == lengths.sum() {
+    tab.reload()
+    tab.click("Start listening")
+  }
+
+  expect tab.texts(css(`[aria-label="Ear"]`)) == shown and tab.count(css(".lamps i")) == 3
+
+  // The second lamp waits for the second word.
+  second = last_tones().find_where(tone => tone.gap > 1000) else panic("words have gaps")
+  wait(Duration.from_ms(timing.total_ms(last_tones()[..second]) + 1000))
+  expect tab.count(css(".lamps .lit")) == 1
+  wait(1500ms)
+  expect tab.count(css(".lamps .lit")) == 2
+}
+
+test "an answer that isn't three words records nothing, and she's told why" {
+  tab = open_as(word_learner(6))
+  tab.click("Start listening")
+  (played, before) = (heard_words(), tab.stored(:local, "progress"))
+  tab.press("enter")
+  expect Speaker.play.calls.size == 2 and tab.has_text(css("#copy-hint"), "Here it is again.")
+  answer(tab, played[..2].join(" "))
+  expect tab.has_text(css("#copy-hint"), "Three words were played, and you typed 2.")
+  answer(tab, played.join(""))
+  expect tab.has_text(css("#copy-hint"), "Three words were played, and you typed 1.")
+  answer(tab, played.join(", "))
+  expect tab.is_visible("“,” isn't a letter or a digit.")
+  expect tab.stored(:local, "progress") == before
+
+  standing = tab.texts(css("aside .ear"))
+  answer(tab, played.join("  ").lower_ascii())
+  expect tab.is_visible("You copied 3 of 3") and tab.texts(css("aside .ear")) == standing
+}
+
+test "a wrong word shows what she typed, can be played alone, and is listed" {
+  tab = open_as(word_learner(6))
+  tab.click("Start listening")
+  [first, second, third] = heard_words() else panic("there are three")
+  expect second[0] != 'K'
+  answer(tab, "{first} k{second[1..]} ?")
+  expect tab.is_visible("You copied 1 of 3")
+    and tab.texts(css(".hearings b")) == [first, second, third]
+  expect tab.texts(css(".hearings small")) == ["right", "you typed K{second[1..]}", "you typed ?"]
+  expect tab.texts(css("#pairs .name")) == ["K and {second[..1]}"]
+  expect tab.texts(css("#missed-words .name")) == [second, third]
+  tab.click("Play {third}")
+  expect heard() == third
+}
+
+test "a missed word comes in every round until it's right in three running" {
+  tab = open_as(word_learner(6))
+  tab.click("Start listening")
+  missed = heard_words()[0]
+  for (is_right, left) in [
+    (false, 3), (true, 2), (true, 1), (false, 3), (true, 2), (true, 1), (true, 0),
+  ] {
+    expect heard_words().has(missed)
+    answer(
+      tab,
+      heard_words().map(it => if it == missed and not is_right { "?" } else { it }).join(" "),
+    )
+    expect tab.count(css("#missed-words .passes i:not(.passed)")) == left
+    tab.press("enter")
+  }
 }

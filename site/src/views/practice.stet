@@ -2,6 +2,7 @@
 import ../round
 import ./dials { Dials }
 import ./listen { CopyForm, CopyResult }
+import ./mode_choice { ModeChoice }
 import ./rhythm_guide { RhythmGuide }
 import ./send { SendPanel }
 import ./standing { Letters, Troubles }
@@ -10,14 +11,15 @@ import ./welcome { Welcome }
 pub view Practice() {
   <div class="practice">
     <div class="panels">
+      <ModeChoice/>
       match round.stage {
         :resting => <Welcome/>
         :copying(drill) => {
           <CopyForm drill={drill}/>
           <RhythmGuide/>
         }
-        :copied(drill, hearings) => {
-          <CopyResult drill={drill} hearings={hearings}/>
+        :copied(drill, marks) => {
+          <CopyResult drill={drill} marks={marks}/>
           <SendPanel meant={drill.letters()}/>
         }
       }

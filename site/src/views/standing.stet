@@ -1,7 +1,7 @@
 // Where she stands: her letters, and what her ear and her hand are each working on.
 import icons { Icon }
 import ../rules/ear { hearings_kept, points_needed }
-import ../rules/morse { Letter }
+import ../rules/morse { Group, Letter }
 import ../rules/troubles { passes_to_clear }
 import ../saved
 import ../sound
@@ -61,19 +61,34 @@ pub view Troubles() {
       for i, it in troubles.pressing(saved.ear.pairs) key i {
         <Trouble
           name={wording.pair_name(it.what)}
-          letters={[it.what.earlier, it.what.later]}
+          groups={[[it.what.earlier, it.what.later]]}
           passes_left={it.passes_left}
         />
       }
       <Rest count={saved.ear.pairs.size}>"Letters that you confuse get paired up here."</Rest>
     </div>
+    if saved.learned.is_open(:words) {
+      <div id="missed-words" class="troubles ear">
+        <h2><Icon name={icons.ear}/>"Missed words"</h2>
+        for i, it in troubles.pressing(saved.learned.words.missed) key i {
+          <Trouble
+            name={morse.spell(it.what)}
+            groups={[it.what]}
+            passes_left={it.passes_left}
+            needs_words={true}
+          />
+        }
+        <Rest count={saved.learned.words.missed.size}>"Words that you miss get listed here."</Rest>
+      </div>
+    }
     <div id="rhythms" class="troubles hand">
       <h2><Icon name={icons.hand}/>"Timing to work on"</h2>
       for i, it in troubles.pressing(saved.hand.rhythms) key i {
         <Trouble
           name={wording.rhythm_name(it.what)}
-          letters={it.what.letters()}
+          groups={if it.what == :word_gap { two_words } else { [it.what.letters()] }}
           passes_left={it.passes_left}
+          needs_words={it.what == :word_gap}
         />
       }
       <Rest count={saved.hand.rhythms.size}>"Rhythms that trip you up get listed here."</Rest>
@@ -81,10 +96,14 @@ pub view Troubles() {
   </section>
 }
 
-view Trouble(name: Text, letters: List<Letter>, passes_left: Int) {
-  live to_go = "{passes_left.with_noun("clean group", "clean groups")} to go"
+// She has these letters before any gap between words can be listed.
+const two_words: List<Group> = [[:u, :s], [:m, :e]]
 
-  <button class="plain trouble" data-tip={@to_go} on.click={sound.play([letters])}>
+view Trouble(name: Text, groups: List<Group>, passes_left: Int, needs_words: Bool = false) {
+  live unit = if needs_words { "clean word round" } else { "clean group" }
+  live to_go = "{passes_left.with_noun(@unit, "{@unit}s")} to go"
+
+  <button class="plain trouble" data-tip={@to_go} on.click={sound.play(groups)}>
     <span class="name">{name}</span>
     <span class="passes" role="img" aria-label={@to_go}>
       for i in 0..passes_to_clear { <i class.passed={i < passes_to_clear - passes_left}></i> }
