@@ -82,7 +82,15 @@ pub fn Review.wrong(self) -> List<Attempt> {
 // If no letter could be made out, the dot is only a guess.
 pub fn Review.has_speed(self) -> Bool { @attempts.any(attempt => attempt.verdict != :wrong) }
 
-pub fn Review.read_as(self) -> Text { reading.text_of(reading.runs(@tones, @dot)) }
+pub fn Review.read_as(self) -> Text {
+  var pieces = List<Text>(), from = 0
+  for to in spacing.spaces(self, @tones) + [@tones.size] {
+    pieces.push(reading.text_of(reading.runs(@tones[from..to], @dot)))
+    from = to
+  }
+
+  pieces.join(" ")
+}
 
 // `breaks` has the index of each letter that begins a later word.
 pub fn review(meant: [Letter], tones: [Tone], breaks: [Int] = []) -> Review {

@@ -1,7 +1,9 @@
 // Judges the gaps between words, by her own dot and her own gaps between letters.
 import ./judgment { gaps_inside_words, is_run_together, is_too_short }
+import ./morse { Group }
 import ./reading { Dot }
-import ./sending { Attempt, Fault }
+import ./sending { Attempt, Fault, Review }
+import ./timing { Tone }
 
 // The gap before a letter, which counts only if it and the one before had the right strokes.
 fn gap_before(i: Int, attempts: [Attempt]) -> Int? {
@@ -54,4 +56,56 @@ pub fn are_word_gaps_judged(attempts: [Attempt]) -> Bool {
   }
 
   has_any
+}
+
+// The index of the first tone of each later word that she has begun, or is about to.
+pub fn word_starts(review: Review) -> List<Int> {
+  var starts = List<Int>(), at = 0
+  for i in 1..review.attempts.size {
+    before = review.attempts[i - 1]
+    at += before.tones.size
+    is_reached = at < review.tones.size or before.tones.size >= before.letter.code.size
+    if is_reached and review.attempts[i].word != before.word { starts.push(at) }
+  }
+
+  starts
+}
+
+// The tones that follow a space between words, where she left room enough. A letter with the wrong
+// strokes may have swallowed one. `tones` can have one more than the review, which is still
+// sounding.
+pub fn spaces(review: Review, tones: [Tone]) -> List<Int> {
+  if review.attempts.all(it => it.word == 0) { return [] }
+  usual = usual_letter_gap(review.attempts)
+  var places = word_starts(review), from = 0
+  for attempt in review.attempts {
+    if attempt.verdict == :wrong {
+      for i in 1..attempt.tones.size { places.push(from + i) }
+    }
+
+    from += attempt.tones.size
+  }
+
+  var found = List<Int>()
+  for at in 1..tones.size {
+    if places.has(at) and not is_short(tones[at].gap, usual, review.dot) { found.push(at) }
+  }
+
+  found
+}
+
+// The two words on either side of a short gap.
+pub fn words_around(fault: Fault, review: Review) -> (Group, Group) {
+  later = word_starts(review).count(at => at <= fault.at)
+  (word_of(review, later - 1), word_of(review, later))
+}
+
+fn word_of(review: Review, word: Int) -> Group {
+  review.attempts.filter(it => it.word == word).map(it => it.letter)
+}
+
+// In dots. Words should be seven apart where letters are three, or more if her letters are.
+pub fn ideal_word_gap(review: Review) -> Int {
+  usual = max(usual_letter_gap(review.attempts) else 0, 3 * review.dot)
+  7 * usual / (3 * review.dot)
 }

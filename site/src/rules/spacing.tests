@@ -1,5 +1,5 @@
 import random
-import ./helpers { Fist, HumanDot, groups, review_words, sketch_of, spaced }
+import ./helpers { Fist, HumanDot, groups, letters, review_words, spaced }
 import ./morse
 import ./timing { Tone }
 import ./words
@@ -122,4 +122,27 @@ test "well spaced words are never flagged, whichever letter she leaves out or wh
 
   tones = fist.send(text)
   expect review_words(text, tones[..rng.between(1, tones.size)]).faults().is_empty()
+}
+
+test "a try reads with a space at each gap between words that's long enough" {
+  expect review_words(round, spaced(round, [700, 500])).read_as() == round
+  expect review_words(round, spaced(round, [700, 499])).read_as() == "USE SEEMSURE"
+  expect review_words(round, spaced("USE SURE", [700])).read_as() == "USE SURE"
+  expect review_words(round, spaced("USEE KEEM SUR", [700, 700])).read_as() == "USEE KEEM SUR"
+}
+
+test "a flag names the words on either side of it" {
+  review = review_words(round, spaced(round, [100, 400]))
+  expect review.faults().map(it => words_around(it, review)).map(it => [it.0, it.1])
+    == [[letters("USE"), letters("SEEM")], [letters("SEEM"), letters("SURE")]]
+}
+
+test "a wrong or an extra letter moves no gap between words" (seed: u32, letter: morse.Letter) {
+  var rng = random.new(seed)
+  text = drawn_round(edit rng)
+  at = rng.below(text.size)
+  rest = if text[at] != ' ' and rng.chance(0.5) { text[at + 1..] } else { text[at..] }
+  sent = text[..at] + letter.symbol + rest
+  review = review_words(text, spaced(sent, [700, 700]))
+  expect review.short_gaps.is_empty() and review.read_as() == sent
 }

@@ -2,7 +2,8 @@
 import icons { Icon }
 import ../rules/morse { Letter }
 import ../rules/reading
-import ../rules/sending { Attempt, Review, Rhythm }
+import ../rules/sending { Attempt, Fault, Review }
+import ../rules/spacing
 import ../rules/strip
 import ./tape { Flag, Tape }
 import ./wording
@@ -10,9 +11,10 @@ import ./wording
 pub view MarkedTapes(meant: List<Letter>, review: Review) {
   live inked = strip.lay_out(review.tones, review.dot)
   live dots_across = max(strip.model(meant).length(), @inked.length())
+  live listed = findings_in(review)
   live flags = review.faults().map(fault => {
     stroke = @inked.strokes[fault.at]
-    place = review.faulty_rhythms().find(fault.rhythm) else panic("every fault is listed")
+    place = @listed.find_where(it => it.has(fault)) else panic("every fault is listed")
     Flag { number: place + 1, span: if fault.rhythm.is_in_gap() { stroke.gap } else { stroke.ink } }
   })
 
@@ -36,12 +38,12 @@ pub view MarkedTapes(meant: List<Letter>, review: Review) {
 
 pub view Findings(review: Review) {
   <ul class="findings">
-    for i, rhythm in review.faulty_rhythms() key i {
+    for i, faults in findings_in(review) key i {
       <li>
         <span class="bullet">{i + 1}</span>
         <p>
-          {wording.what_happened(rhythm)} <span class="muted">
-            " {measurements(review, rhythm)}"
+          {wording.what_happened(faults[0], review)} <span class="muted">
+            " {measurements(review, faults)}"
           </span>
         </p>
       </li>
@@ -59,11 +61,27 @@ pub view Findings(review: Review) {
   </ul>
 }
 
-fn measurements(review: Review, rhythm: Rhythm) -> Text {
-  own = review.faults().filter(fault => fault.rhythm == rhythm)
-  lengths = own.map(fault => (F64(fault.ms) / F64(review.dot)).to_fixed(1))
-  ideal = if rhythm is :fused(_, _) | :short_dash(_) { 3 } else { 1 }
-  "It lasted {lengths.join(", then ")} dots. Aim for {ideal}."
+// A rhythm's faults make one finding, but each gap between words has its own, which names the
+// words.
+fn findings_in(review: Review) -> List<List<Fault>> {
+  var found = List<List<Fault>>()
+  for fault in review.faults() {
+    same = found.find_where(it => it[0].rhythm == fault.rhythm and fault.rhythm != :word_gap)
+    if same is some(at) { found[at].push(fault) } else { found.push([fault]) }
+  }
+
+  found
+}
+
+fn measurements(review: Review, faults: [Fault]) -> Text {
+  lengths = faults.map(fault => (F64(fault.ms) / F64(review.dot)).to_fixed(1))
+  (subject, ideal) = match faults[0].rhythm {
+    :split(_) | :long_dot(_) => ("It", 1)
+    :fused(_, _) | :short_dash(_) => ("It", 3)
+    :word_gap => ("The gap", spacing.ideal_word_gap(review))
+  }
+
+  "{subject} lasted {lengths.join(", then ")} dots. Aim for {ideal}."
 }
 
 fn wrong_letter(review: Review, attempt: Attempt) -> Text {

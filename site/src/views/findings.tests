@@ -1,6 +1,8 @@
 import test_tabs { BrowserTab, css, wait }
-import ../operator { FakeSpeaker, answer, copy_first, heard, last_tones, open_as, perfect, send }
-import ../rules/helpers { learner }
+import ../operator {
+  FakeSpeaker, answer, copy_first, heard, heard_words, last_tones, open_as, perfect, send,
+}
+import ../rules/helpers { learner, spaced, word_learner }
 import ../rules/progress { Progress }
 import ../rules/timing
 import ../speaker { Speaker }
@@ -90,4 +92,50 @@ test "no speed is shown for a try in which no letter was made out" {
   send(tab, perfect("E"))
   tab.press("enter")
   expect tab.is_visible("Next group") and tab.texts(css(".speed")) == []
+}
+
+fn copy_words(tab: BrowserTab) -> List<Text> {
+  tab.set_frame_rate(4)
+  tab.click("Start listening")
+  played = heard_words()
+  answer(tab, played.join(" "))
+  played
+}
+
+test "words that are well apart are clean" {
+  tab = open_as(word_learner(6))
+  send(tab, spaced(copy_words(tab).join(" "), [700, 500]))
+  wait(1300ms)
+  expect tab.is_visible("Sent cleanly") and tab.count(css(".trouble")) == 0
+  tab.click("Next words")
+  expect heard_words().size == 3
+}
+
+test "a short gap gets one flag, which names its words, and lists the gap between words" {
+  (gap, dots) = each((490, "4.9"), (100, "1.0"))
+  tab = open_as(word_learner(6))
+  played = copy_words(tab)
+  send(tab, spaced(played.join(" "), [700, gap]))
+  tab.press("enter")
+  expect findings(tab)
+    == ["{played[1]} and {played[2]} ran together. The gap lasted {dots} dots. Aim for 7."]
+  expect tab.texts(css(".flag")) == ["1"]
+  expect gap == 100 or tab.is_visible("That read as {played[0]} {played[1]}{played[2]}")
+  expect tab.texts(css("#rhythms .name")).map(name => name.upper_ascii())
+    == ["THE GAP BETWEEN WORDS"]
+  expect tab.name_of(css("#rhythms .passes")) == "3 clean word rounds to go"
+  tab.click(css("#rhythms .trouble"))
+  expect heard_words() == ["US", "ME"]
+}
+
+test "two short gaps have a finding each, with an aim that suits her gaps between letters" {
+  tab = open_as(word_learner(6))
+  played = copy_words(tab)
+  send(tab, spaced(played.join(" "), [1400, 1200], letter_gap: 1000))
+  tab.press("enter")
+  expect findings(tab) == [
+    "{played[0]} and {played[1]} ran together. The gap lasted 14.0 dots. Aim for 23.",
+    "{played[1]} and {played[2]} ran together. The gap lasted 12.0 dots. Aim for 23.",
+  ]
+  expect tab.texts(css(".flag")) == ["1", "2"]
 }

@@ -16,11 +16,11 @@ pub view Practice() {
         :resting => <Welcome/>
         :copying(drill) => {
           <CopyForm drill={drill}/>
-          <RhythmGuide/>
+          <RhythmGuide has_words={drill.mode == :words}/>
         }
         :copied(drill, marks) => {
           <CopyResult drill={drill} marks={marks}/>
-          <SendPanel meant={drill.letters()}/>
+          <SendPanel drill={drill}/>
         }
       }
     </div>

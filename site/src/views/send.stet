@@ -2,6 +2,7 @@
 import icons { Icon }
 import ../keying
 import ../round
+import ../rules/drill { Drill }
 import ../rules/morse { Letter }
 import ../rules/sending
 import ../rules/strip
@@ -12,15 +13,15 @@ import ./parts { KeyHint }
 import ./straight_key { StraightKey }
 import ./tape { Tape }
 
-pub view SendPanel(meant: List<Letter>) {
+pub view SendPanel(drill: Drill) {
   // The review gives way as soon as the key goes down for another try.
   live finished = if keying.held is none { round.review } else { none }
 
   <section class="panel hand" aria-label="Hand">
     if @finished is some(review) {
-      <MarkedTapes meant={meant} review={review}/>
+      <MarkedTapes meant={drill.letters()} review={review}/>
     } else {
-      <Sending meant={meant}/>
+      <Sending meant={drill.letters()}/>
     }
     <div class="controls">
       <StraightKey takes_focus={true}/>
@@ -31,6 +32,7 @@ pub view SendPanel(meant: List<Letter>) {
           <p class="muted">
             "Tap for a dot, and hold three times as long for a dash. Keep each letter tight, and "
             "leave a clear pause before the next."
+            if drill.mode == :words { " Pause over twice as long between words." }
           </p>
         }
         <div class="row"><Buttons/></div>
@@ -47,7 +49,10 @@ view Buttons() {
     <button on.click={sound.play_back(review.tones)}>
       <Icon name={icons.volume_2}/>"Hear yours"
     </button>
-    <button class="primary" on.click={round.move_on()}>"Next group"<KeyHint name="Enter"/></button>
+    <button class="primary" on.click={round.move_on()}>
+      if saved.learned.next_mode() == :words { "Next words" } else { "Next group" }
+      <KeyHint name="Enter"/>
+    </button>
   } else {
     <button on.click={round.move_on()}>"Skip sending"<KeyHint name="Enter"/></button>
   }

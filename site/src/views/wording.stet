@@ -1,7 +1,9 @@
 // How the page puts the rules' findings into words.
 import ../rules/drill { Focus }
 import ../rules/ear { Pair }
-import ../rules/sending { Rhythm }
+import ../rules/morse
+import ../rules/sending { Fault, Review, Rhythm }
+import ../rules/spacing
 
 pub fn pair_name(pair: Pair) -> Text { "{pair.earlier.symbol} and {pair.later.symbol}" }
 
@@ -15,13 +17,16 @@ pub fn rhythm_name(rhythm: Rhythm) -> Text {
   }
 }
 
-pub fn what_happened(rhythm: Rhythm) -> Text {
-  match rhythm {
+pub fn what_happened(fault: Fault, review: Review) -> Text {
+  match fault.rhythm {
     :fused(first, second) => "A short gap fused {first.symbol} and {second.symbol}."
     :split(letter) => "A long gap split {letter.symbol} apart."
     :long_dot(letter) => "A long dot in {letter.symbol} became a dash."
     :short_dash(letter) => "A short dash in {letter.symbol} became a dot."
-    :word_gap => "Two words ran together."
+    :word_gap => {
+      (first, second) = spacing.words_around(fault, review)
+      "{morse.spell(first)} and {morse.spell(second)} ran together."
+    }
   }
 }
 
