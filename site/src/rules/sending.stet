@@ -129,7 +129,7 @@ pub fn review(meant: [Letter], tones: [Tone], breaks: [Int] = []) -> Review {
 fn word_at(index: Int, breaks: [Int]) -> Int { breaks.count(at => at <= index) }
 
 // This also works partway through a round.
-pub fn measure_dot(meant: [Letter], tones: [Tone], breaks: [Int] = []) -> Dot {
+fn measure_dot(meant: [Letter], tones: [Tone], breaks: [Int]) -> Dot {
   require not meant.is_empty()
 
   placed = in_place(meant, tones)
@@ -227,9 +227,10 @@ fn share_out(meant: [Letter], tones: [Tone], breaks: [Int], dot: Dot) -> Sharing
         cost = best[from].cost
           + fault_cost * (joins + splits)
           + cost_of_strokes(letter, tones, from, to, dot)
-        if cost < least or (cost == least and best[from].crowding <= best[start].crowding) {
-          (start, least) = (from, cost)
-        }
+
+        // Tones that are still in doubt go to a group's later letters, but to the earlier words.
+        wins_tie = breaks.is_empty() or best[from].crowding < best[start].crowding
+        if cost < least or (cost == least and wins_tie) { (start, least) = (from, cost) }
       }
 
       crowding = best[start].crowding + (if ends_word { crowding_at(to, tones) } else { 0.0 })
@@ -241,10 +242,12 @@ fn share_out(meant: [Letter], tones: [Tone], breaks: [Int], dot: Dot) -> Sharing
 }
 
 // Where mistakes can't decide, as when an E of SEE EMU is left out, words end at her widest gaps.
-// One tight gap outweighs two fair ones, and stopping early is likelier than skipping a first word.
+// One tight gap outweighs two fair ones. Stopping early costs nothing, and skipping her first word
+// counts as a gap that's a little under her widest.
 fn crowding_at(end: Int, tones: [Tone]) -> F64 {
   if end == tones.size { return 0.0 }
-  gap = if end == 0 { 60_000.0 } else { F64(max(tones[end].gap, 1)) }
+  ms = if end > 0 { tones[end].gap } else { (tones[1..].map(it => it.gap).max() else 0) * 4 / 5 }
+  gap = F64(max(ms, 1))
   1.0 / (gap * gap)
 }
 

@@ -61,11 +61,11 @@ pub fn are_word_gaps_judged(attempts: [Attempt]) -> Bool {
 // The index of the first tone of each later word that she has begun, or is about to.
 pub fn word_starts(review: Review) -> List<Int> {
   var starts = List<Int>(), at = 0
-  for i in 1..review.attempts.size {
-    before = review.attempts[i - 1]
-    at += before.tones.size
-    is_reached = at < review.tones.size or before.tones.size >= before.letter.code.size
-    if is_reached and review.attempts[i].word != before.word { starts.push(at) }
+  for word in 0..(review.attempts.last()?.word else 0) {
+    sent = review.attempts.filter(it => it.word == word).sum(it => it.tones.size)
+    at += sent
+    if at == review.tones.size and sent < morse.count_marks(word_of(review, word)) { break }
+    starts.push(at)
   }
 
   starts

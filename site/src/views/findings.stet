@@ -1,16 +1,15 @@
 // The review of a finished sending: where each fault is on the tape, and what it was.
 import icons { Icon }
-import ../rules/morse { Letter }
+import ../rules/drill { Drill }
 import ../rules/reading
 import ../rules/sending { Attempt, Fault, Review }
 import ../rules/spacing
 import ../rules/strip
-import ./tape { Flag, Tape }
+import ./tape { Flag, Tapes }
 import ./wording
 
-pub view MarkedTapes(meant: List<Letter>, review: Review) {
-  live inked = strip.lay_out(review.tones, review.dot)
-  live dots_across = max(strip.model(meant).length(), @inked.length())
+pub view MarkedTapes(drill: Drill, review: Review) {
+  live inked = strip.inked(drill, review, review.tones, review.dot)
   live listed = findings_in(review)
   live flags = review.faults().map(fault => {
     stroke = @inked.strokes[fault.at]
@@ -30,10 +29,7 @@ pub view MarkedTapes(meant: List<Letter>, review: Review) {
       </span>
     }
   </header>
-  <div class="tapes">
-    <Tape name="Model" strip={strip.model(meant)} dots_across={@dots_across}/>
-    <Tape name="You" strip={@inked} dots_across={@dots_across} flags={@flags}/>
-  </div>
+  <Tapes model={strip.model(drill)} inked={@inked} flags={@flags}/>
 }
 
 pub view Findings(review: Review) {

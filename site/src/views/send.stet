@@ -3,15 +3,14 @@ import icons { Icon }
 import ../keying
 import ../round
 import ../rules/drill { Drill }
-import ../rules/morse { Letter }
-import ../rules/sending
+import ../rules/morse
 import ../rules/strip
 import ../saved
 import ../sound
 import ./findings { Findings, MarkedTapes }
 import ./parts { KeyHint }
 import ./straight_key { StraightKey }
-import ./tape { Tape }
+import ./tape { Tapes }
 
 pub view SendPanel(drill: Drill) {
   // The review gives way as soon as the key goes down for another try.
@@ -19,9 +18,9 @@ pub view SendPanel(drill: Drill) {
 
   <section class="panel hand" aria-label="Hand">
     if @finished is some(review) {
-      <MarkedTapes meant={drill.letters()} review={review}/>
+      <MarkedTapes drill={drill} review={review}/>
     } else {
-      <Sending meant={drill.letters()}/>
+      <Sending drill={drill}/>
     }
     <div class="controls">
       <StraightKey takes_focus={true}/>
@@ -58,24 +57,20 @@ view Buttons() {
   }
 }
 
-view Sending(meant: List<Letter>) {
-  live dot = if round.tapped.is_empty() {
-    saved.hand.usual_dot()
-  } else {
-    sending.measure_dot(meant, round.tapped)
-  }
+view Sending(drill: Drill) {
+  live so_far = drill.review(round.tapped)
+  live dot = if round.tapped.is_empty() { saved.hand.usual_dot() } else { @so_far.dot }
+  live inked = strip.inked(drill, @so_far, keying.with_held(round.tapped), @dot)
 
-  live inked = strip.lay_out(keying.with_held(round.tapped), @dot)
-
-  // There's room to spare, so that the ink seldom has to shift while she's sending.
-  live room = 1.4 * strip.model(meant).length()
+  // There's room to spare, so that the ink seldom has to shift while she's sending. Words have less
+  // tape to give.
+  live room = if drill.mode == :words { 1.15 } else { 1.4 }
 
   <header>
     <h2><Icon name={icons.hand}/>"Now send it back"</h2>
-    <span class="muted strokes">"{round.tapped.size} of {morse.count_marks(meant)} strokes"</span>
+    <span class="muted strokes">
+      "{round.tapped.size} of {morse.count_marks(drill.letters())} strokes"
+    </span>
   </header>
-  <div class="tapes">
-    <Tape name="Model" strip={strip.model(meant)} dots_across={max(@room, @inked.length())}/>
-    <Tape name="You" strip={@inked} dots_across={max(@room, @inked.length())}/>
-  </div>
+  <Tapes model={strip.model(drill)} inked={@inked} room={@room}/>
 }

@@ -1,8 +1,11 @@
 import random
 import test_tabs { BrowserTab, css, open_tab, wait }
-import ../operator { FakeSpeaker, answer, copy_first, heard, open_as, perfect, send }
-import ../rules/helpers { Fist, learner, wobbled }
+import ../operator { FakeSpeaker, answer, copy_first, heard, heard_words, open_as, perfect, send }
+import ../rules/helpers { Fist, groups, learner, letters, spaced, tapped, wobbled, word_learner }
+import ../rules/word_copying
 import ../speaker { Speaker }
+import ../rules/progress { Progress }
+import ../rules/sending
 
 with test_tabs, Speaker = FakeSpeaker {}
 
@@ -196,4 +199,62 @@ test "a tone that's under way stays or goes with those before it, whatever she p
   tab.key_up("space")
   expect tab.name_of(css(`.tape [aria-label^="You"]`)).trim() == left
   expect tab.stored(:local, "progress") == before
+}
+
+// Opens a round of sixteen letters, which is the most, and returns its words.
+fn reach_longest_round(tab: BrowserTab) -> Text {
+  tab.set_frame_rate(4)
+  tab.click("Start listening")
+  while heard().size < 16 {
+    tab.reload()
+    tab.click("Start listening")
+  }
+
+  text = heard_words().join(" ")
+  answer(tab, text)
+  text
+}
+
+// Every round then has HOBBY, ENJOY and a call sign.
+fn with_long_words() -> Progress {
+  var learned = word_learner(36)
+  learned.record_words(word_copying.mark(groups("HOBBY"), "?"))
+  learned.record_sending(sending.review(letters("NJ"), tapped("-..---")), [])
+  learned
+}
+
+test "both tapes show the longest round's words apart, and its try isn't cut short" {
+  set_time_limit(120s)
+  tab = open_as(with_long_words())
+  text = reach_longest_round(tab)
+  tones = spaced(text, [1500, 1500], letter_gap: 1000)
+  expect tones.size > 40
+  send(tab, tones)
+  shown = text.replace(" ", "/").bytes.map(byte => "{Char(byte)}").join(" ")
+  expect tab.name_of(css(".tape:first-child .lines")) == "Model: {shown}"
+  expect tab.name_of(css(".tape:last-child .lines")) == "You: {shown}"
+  wait(1300ms)
+  expect tab.is_visible("Sent cleanly")
+  expect tab.texts(css(".tape:last-child .symbol")).join(" ") == shown
+
+  // Tapping that never stops still gets a review.
+  send(tab, List.filled(tones.size + 10, tones[1]))
+  expect tab.is_visible("Next words") and not tab.is_visible("Sent cleanly")
+}
+
+test "on a phone the longest round's tapes are readable, and the key stays under her finger" {
+  set_time_limit(180s)
+  tab = open_as(with_long_words())
+  tab.resize(360, 740)
+  tones = spaced(reach_longest_round(tab), [700, 700])
+  drop = tab.bounding_box("Morse key").y - tab.bounding_box(css(".tapes")).y
+  send(tab, tones)
+  key = tab.bounding_box("Morse key")
+  expect key.y - tab.bounding_box(css(".tapes")).y == drop and drop + key.height < 600.0
+  expect not tab.overflows_horizontally(css("html"))
+  expect tab.bounding_boxes(css(".ink")).all(it => it.width >= 2.0 and it.x + it.width < 360.0)
+
+  symbols = tab.bounding_boxes(css(".symbol"))
+  expect symbols.size == 2 * 18
+  expect every i in 1..symbols.size { not symbols[i].overlaps(symbols[i - 1]) }
 }

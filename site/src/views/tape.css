@@ -28,3 +28,19 @@ text { text-anchor: middle }
   .ink { transform: scaleY(0.5); transform-box: fill-box; transform-origin: center }
   svg { display: block; width: 100% }
 }
+
+/* Three words are too long for a narrow tape, so each gets a line there. All three lines are always
+   drawn, or the key would move under her finger. */
+.tapes { container-type: inline-size }
+.lines { display: flex; flex: 1; min-width: 0 }
+.lines svg { flex: none; width: var(--in-row) }
+.lines .symbol { font-size: 15px }
+
+@container (max-width: 46rem) {
+  .of-words { display: block; padding-top: 0.2rem }
+  .of-words small { display: block; line-height: 1 }
+  .lines { flex-direction: column }
+  .lines svg { width: var(--stacked); margin-bottom: -6px }
+  .lines svg:last-child { margin-bottom: 0 }
+  .tape:first-child .lines svg { margin-top: -16px }
+}
