@@ -22,3 +22,15 @@ dd { margin: 0; color: var(--tint); font-size: min(1.7rem, 5.5vw); font-weight: 
 figcaption { color: var(--muted-foreground); font-size: 0.85rem }
 .letter b { margin-inline-end: 0.9rem; font: 700 1.15rem var(--font-letters) }
 .panel :global(td.ear), .panel :global(td.hand) { color: var(--tint) }
+#word-record dl { grid-template-columns: repeat(2, 1fr); margin: 0 }
+
+.panel :global(tr) { --row-background: var(--panel) }
+.panel :global(thead th) { background: var(--panel) }
+
+/* Any narrower, and the table's rows are cards. */
+@media (width > 48rem) {
+  #word-record dl { grid-template-columns: repeat(4, 1fr) }
+  .panel :global(tr > :first-child) { padding-inline-start: 0.75rem }
+  .panel :global(tr > :last-child) { padding-inline-end: 0.75rem }
+  .panel :global(tbody tr:hover) { --row-background: var(--secondary) }
+}

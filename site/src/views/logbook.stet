@@ -14,6 +14,7 @@ import ./parts { Code }
 pub view Logbook() {
   <div class="panels">
     <div class="records"><EarRecord/><HandRecord/></div>
+    <WordCounts/>
     <section class="panel" aria-label="Letter by letter">
       <header>
         <h2>"Letter by letter"</h2>
@@ -90,6 +91,20 @@ view HandRecord() {
     } else {
       <p class="muted">"Send a group back, and your speed will be charted here."</p>
     }
+  </section>
+}
+
+view WordCounts() {
+  live record = saved.learned.words
+
+  <section id="word-record" class="panel ear" aria-label="Words and call signs">
+    <h2><Icon name={icons.ear}/>"Words and call signs"</h2>
+    <dl>
+      <div><dt>"Words heard"</dt><dd>{@record.words.heard}</dd></div>
+      <div><dt>"Words right"</dt><dd>{@record.words.right}</dd></div>
+      <div><dt>"Call signs heard"</dt><dd>{@record.call_signs.heard}</dd></div>
+      <div><dt>"Call signs right"</dt><dd>{@record.call_signs.right}</dd></div>
+    </dl>
   </section>
 }
 
