@@ -26,9 +26,12 @@ claim never uses sound.play_back except [SendPanel]
 // Only the form for her copy scores her listening, so no keying, starting over or skipping does.
 claim never uses Ear.record except [saved.record_copy]
 claim never uses saved.record_copy except [round.check]
+claim never uses round.check except [CopyForm]
+
+// A round of words never reaches her letters' scores, and only its copy can pair letters.
+claim before saved.record_copy(_) { round.stage is :copying(drill) and drill.mode == :groups }
 claim never uses Ear.pair_up except [saved.record_words]
 claim never uses saved.record_words except [round.check]
-claim never uses round.check except [CopyForm]
 
 // Her listening record is started afresh only by erasing it, once she has agreed to that.
 claim never uses Ear.new except [saved.erase_progress, saved.progress_slot]

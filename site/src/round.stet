@@ -44,11 +44,6 @@ pub fn set_answer(text: Str) { @answer = text }
 
 // A drill is scored just once, however often it's played.
 pub fn check() -> Slip? {
-  // Words never reach her letters' scores.
-  claim if old @stage is :copying(current) and current.mode == :words {
-    saved.record_copy never called
-  }
-
   :copying(current) = @stage else return none
   match current.mode {
     :groups => {

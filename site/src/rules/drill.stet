@@ -8,8 +8,6 @@ import ./timing { Tone }
 import ./troubles
 import ./words { Word, is_call_sign }
 
-const words_in_round = 3
-
 pub type Focus = mixed | arrivals(List<Letter>) | pair(Pair) | rhythm(Rhythm)
 
 // In a round of words, each group is a word or a call sign.
@@ -119,11 +117,15 @@ fn pick_letter(heard: Ear, edit rng: Rng) -> Letter {
 // Three different words of two to five letters, of which one is a call sign once she has a digit.
 spec fn is_word_round(round: [Group], letters_known: Int) -> Bool {
   round.size == 3
-    and round[0] != round[1]
-    and round[0] != round[2]
-    and round[1] != round[2]
+    and are_different(round)
     and round.count(it => is_call_sign(it)) == (if letters_known > 26 { 1 } else { 0 })
     and every word in round { is_call_sign(word) or is_word(word) }
+}
+
+spec fn are_different(round: [Group]) -> Bool {
+  every i in 0..round.size {
+    every j in 0..i { round[i] != round[j] }
+  }
 }
 
 spec fn is_word(word: [Letter]) -> Bool {
@@ -132,38 +134,85 @@ spec fn is_word(word: [Letter]) -> Bool {
 
 // There's room for a missed word, a word with a rhythm and a call sign, all in one round.
 fn word_round(progress: Progress, edit rng: Rng) -> Drill {
-  heard = progress.ear
-  usable = words.all.filter(word => heard.knows_all(word))
-  has_digit = heard.known().any(letter => letter.is_digit())
-  rhythms = troubles.pressing(progress.hand.rhythms)
-    .map(it => it.what)
-    .filter(it => it != :word_gap and heard.knows_all(it.letters()))
-  rhythm = rng.choice(rhythms.filter(it => can_spell(it.letters(), usable, has_digit)))
-  core = rhythm?.letters() else []
+  claim result.mode == :words and is_word_round(result.groups, progress.ear.scores.size)
+  claim every word in result.groups { progress.ear.knows_all(word) }
 
-  var chosen = List<Word>()
+  heard = progress.ear
+  usable = usable_words(heard)
+  rhythm = rhythm_for_words(progress, usable, edit rng)
+  core = rhythm?.letters() else []
   missed = troubles.pressing(progress.words.missed).map(it => it.what)
-  if rng.choice(missed.filter(word => heard.knows_all(word))) is some(word) { chosen.push(word) }
+  to_repeat = rng.choice(missed.filter(word => heard.knows_all(word)))
 
   // With no rhythm to practice, this is any word at all.
   with_core = rng.choice(usable.filter(word => words.has_core(word, core)))
-  if with_core is some(word) and not chosen.has(word) { chosen.push(word) }
-  while chosen.size < words_in_round - (if has_digit { 1 } else { 0 }) {
+  sign = call_sign_for(heard, if with_core is none { core } else { [] }, edit rng)
+  plain =
+    different_words([to_repeat, with_core], usable, if sign is none { 3 } else { 2 }, edit rng)
+  groups = shuffled(plain, sign, heard, edit rng)
+  Drill { mode: :words, groups, focus: rhythm.map(it => Focus.rhythm(it)) else :mixed }
+}
+
+fn call_sign_for(heard: Ear, core: [Letter], edit rng: Rng) -> Group? {
+  proved require heard.knows_all(core)
+  claim (result is not none) == (heard.scores.size > 26)
+  claim if result is some(sign) { is_call_sign(sign) and heard.knows_all(sign) }
+
+  if not heard.has_digit() { return none }
+  words.call_sign(heard.known(), core, edit rng)
+}
+
+fn shuffled(plain: [Word], sign: Group?, heard: Ear, edit rng: Rng) -> List<Group> {
+  proved require plain.size == (if sign is none { 3 } else { 2 }) and are_different(plain)
+  proved require (sign is not none) == (heard.scores.size > 26)
+  proved require every word in plain { heard.knows_all(word) }
+  proved require if sign is some(it) { is_call_sign(it) and heard.knows_all(it) }
+  claim is_word_round(result, heard.scores.size)
+  claim every word in result { heard.knows_all(word) }
+
+  var groups: List<Group> = [plain[0], plain[1], sign else plain[2]]
+  prove not is_call_sign(plain[0]) and not is_call_sign(plain[1])
+  prove is_call_sign(groups[2]) == (sign is not none)
+  prove is_word_round(groups, heard.scores.size)
+  rng.shuffle(edit groups)
+  groups
+}
+
+fn usable_words(heard: Ear) -> List<Word> {
+  claim every word in result { heard.knows_all(word) }
+
+  words.all.filter(word => heard.knows_all(word))
+}
+
+// One of her latest three that a word can have. A call sign can have any but two digits.
+fn rhythm_for_words(progress: Progress, usable: [Word], edit rng: Rng) -> Rhythm? {
+  claim if result is some(rhythm) { progress.ear.knows_all(rhythm.letters()) }
+
+  var choices = List<Rhythm>()
+  for trouble in troubles.pressing(progress.hand.rhythms) {
+    core = trouble.what.letters()
+    if trouble.what == :word_gap or not progress.ear.knows_all(core) { continue }
+    fits_call_sign = progress.ear.has_digit() and core.count(letter => letter.is_digit()) <= 1
+    if fits_call_sign or usable.any(word => words.has_core(word, core)) {
+      choices.push(trouble.what)
+    }
+  }
+
+  rng.choice(choices)
+}
+
+fn different_words(wanted: [Word?; 2], usable: [Word], count: Int, edit rng: Rng) -> List<Word> {
+  proved require count >= 2
+  claim result.size == count and are_different(result)
+  claim every word in result { usable.has(word) or wanted[0] == word or wanted[1] == word }
+
+  var chosen = List<Word>()
+  if wanted[0] is some(word) { chosen.push(word) }
+  if wanted[1] is some(word) and not chosen.has(word) { chosen.push(word) }
+  while chosen.size < count {
     others = usable.filter(word => not chosen.has(word))
     chosen.push(rng.choice(others) else panic("six letters spell a dozen words"))
   }
 
-  var groups: List<Group> = chosen
-  if has_digit {
-    groups.push(words.call_sign(heard.known(), if with_core is none { core } else { [] }, edit rng))
-  }
-
-  rng.shuffle(edit groups)
-  Drill { mode: :words, groups, focus: rhythm.map(it => Focus.rhythm(it)) else :mixed }
-}
-
-// A call sign can have any letter or two, except for two digits.
-fn can_spell(core: [Letter], usable: [Word], has_digit: Bool) -> Bool {
-  (has_digit and core.count(letter => letter.is_digit()) <= 1)
-    or usable.any(word => words.has_core(word, core))
+  chosen
 }

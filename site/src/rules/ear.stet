@@ -54,6 +54,12 @@ pub fn Ear.knows_all(self, letters: [Letter]) -> Bool { letters.all(letter => @k
 
 pub fn Ear.known(self) -> List<Letter> { Letter.all.filter(letter => @knows(letter)) }
 
+pub fn Ear.has_digit(self) -> Bool {
+  claim result == (@scores.size > 26)
+
+  @newest().is_digit()
+}
+
 pub fn Ear.newest(self) -> Letter { Letter.all[@scores.size - 1] }
 
 pub fn Ear.upcoming(self) -> Letter? { Letter.all.get(@scores.size) }

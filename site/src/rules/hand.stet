@@ -3,7 +3,6 @@ import json { Json }
 import ./morse { Letter }
 import ./reading { Dot }
 import ./sending { Attempt, Review, Rhythm }
-import ./spacing
 import ./troubles { Trouble }
 
 const speeds_kept = 20
@@ -115,8 +114,11 @@ fn rhythms_tried(attempts: [Attempt]) -> List<Rhythm> {
   }
 
   var tried = List<Rhythm>()
-  if spacing.are_word_gaps_judged(attempts) { tried.push(:word_gap) }
   for i, attempt in attempts {
+    invariant every rhythm: Rhythm {
+      tried.has(rhythm) == (rhythm != :word_gap and was_sent(rhythm, attempts, i))
+    }
+
     if attempt.verdict == :wrong { continue }
     letter = attempt.letter
     tried.extend([:split(letter), :long_dot(letter), :short_dash(letter)])
@@ -125,5 +127,19 @@ fn rhythms_tried(attempts: [Attempt]) -> List<Rhythm> {
     }
   }
 
+  if are_word_gaps_judged(attempts) { tried.push(:word_gap) }
   tried
+}
+
+fn are_word_gaps_judged(attempts: [Attempt]) -> Bool {
+  claim result == was_sent(:word_gap, attempts, attempts.size)
+
+  var has_any = false
+  for i in 1..attempts.size {
+    if attempts[i].word == attempts[i - 1].word { continue }
+    if attempts[i - 1].verdict == :wrong or attempts[i].verdict == :wrong { return false }
+    has_any = true
+  }
+
+  has_any
 }

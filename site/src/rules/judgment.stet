@@ -86,29 +86,39 @@ pub spec fn is_bad_mark(fault: Fault, letter: Letter, tones: [Tone], start: Int,
 
 // Whether a flag is on a gap between words that's too short, and gives its true length.
 pub spec fn is_run_together(fault: Fault, attempts: [Attempt], dot: Dot) -> Bool {
-  any i in 1..attempts.size {
-    is_measured(i, attempts)
-      and attempts[i].word != attempts[i - 1].word
-      and fault.rhythm == :word_gap
-      and fault.at == attempts[..i].sum(it => it.tones.size)
-      and fault.ms == attempts[i].tones[0].gap
-      and is_too_short(fault.ms, gaps_inside_words(attempts), dot)
-  }
+  is_too_short(fault.ms, gaps_inside_words(attempts, attempts.size), dot)
+    and any i in 1..attempts.size { is_on_word_gap(fault, i, attempts) }
+}
+
+pub spec fn is_on_word_gap(fault: Fault, i: Int, attempts: [Attempt]) -> Bool {
+  is_measured(i, attempts)
+    and attempts[i].word != attempts[i - 1].word
+    and fault.rhythm == :word_gap
+    and fault.at == attempts[..i].sum(it => it.tones.size)
+    and fault.ms == attempts[i].tones[0].gap
+}
+
+spec fn is_too_short(ms: Int, letter_gaps: [Int], dot: Dot) -> Bool {
+  ms < 5 * dot or is_under_most(ms, letter_gaps)
 }
 
 // A gap is under one and a half times the middle one, or the shorter of two in the middle, just
-// when that's so of more than half of them. This holds of none if there are none.
-pub spec fn is_too_short(ms: Int, letter_gaps: [Int], dot: Dot) -> Bool {
-  ms < 5 * dot or 2 * letter_gaps.count(gap => 2 * ms < 3 * gap) > letter_gaps.size
+// when it's under one and a half times more than half of them.
+pub spec fn is_under_most(ms: Int, letter_gaps: [Int]) -> Bool {
+  2 * letter_gaps.count(gap => 2 * ms < 3 * gap) > letter_gaps.size
 }
 
-pub spec fn gaps_inside_words(attempts: [Attempt]) -> [Int] {
-  range_list(1, attempts.size)
+// The gaps between letters of one word, among the first `count` letters.
+pub spec fn gaps_inside_words(attempts: [Attempt], count: Int) -> [Int] {
+  range_list(1, count)
     .filter(i => is_measured(i, attempts) and attempts[i].word == attempts[i - 1].word)
-    .map(i => attempts[i].tones[0].gap)
+    .map(i => attempts.get(i)?.tones.first()?.gap else 0)
 }
 
 // Whether the gap before this letter is between two that had the right strokes.
 spec fn is_measured(i: Int, attempts: [Attempt]) -> Bool {
-  attempts[i - 1].verdict != :wrong and attempts[i].verdict != :wrong
+  0 < i < attempts.size
+    and attempts[i - 1].verdict != :wrong
+    and attempts[i].verdict != :wrong
+    and not attempts[i].tones.is_empty()
 }

@@ -43,6 +43,9 @@ pub fn Progress.choose(edit self, mode: Mode) {
 
 // Only a group can score a new letter, so one comes first.
 pub fn Progress.next_mode(self) -> Mode {
+  claim (result == :words)
+    == (@mode == :words and @ear.scores.size >= 6 and @ear.scores.all(it => it.heard != 0))
+
   if @is_open(@mode) and @ear.unheard().is_empty() { @mode } else { :groups }
 }
 

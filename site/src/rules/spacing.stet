@@ -1,5 +1,5 @@
 // Judges the gaps between words, by her own dot and her own gaps between letters.
-import ./judgment { gaps_inside_words, is_run_together, is_too_short }
+import ./judgment { gaps_inside_words, is_on_word_gap, is_run_together, is_under_most }
 import ./morse { Group }
 import ./reading { Dot }
 import ./sending { Attempt, Fault, Review }
@@ -8,23 +8,47 @@ import ./timing { Tone }
 // The gap before a letter, which counts only if it and the one before had the right strokes.
 fn gap_before(i: Int, attempts: [Attempt]) -> Int? {
   if attempts[i - 1].verdict == :wrong or attempts[i].verdict == :wrong { return none }
-  attempts[i].tones[0].gap
+  attempts[i].tones.first()?.gap
 }
 
 // The middle one of her gaps inside words, or the shorter if two are in the middle.
 pub fn usual_letter_gap(attempts: [Attempt]) -> Int? {
-  claim every ms: Int, dot: Dot {
-    is_short(ms, result, dot) == is_too_short(ms, gaps_inside_words(attempts), dot)
+  claim every ms: Int {
+    (result is some(gap) and 2 * ms < 3 * gap)
+      == is_under_most(ms, gaps_inside_words(attempts, attempts.size))
   }
 
   var gaps = List<Int>()
   for i in 1..attempts.size {
+    invariant gaps == gaps_inside_words(attempts, i)
+
     if attempts[i].word != attempts[i - 1].word { continue }
     if gap_before(i, attempts) is some(gap) { gaps.push(gap) }
   }
 
   if gaps.is_empty() { return none }
-  gaps.sorted()[(gaps.size - 1) / 2]
+  sorted = gaps.sorted()
+  usual = sorted[(gaps.size - 1) / 2]
+  prove every ms: Int { (2 * ms < 3 * usual) == is_under_most(ms, gaps) } by {
+    middle_speaks_for_most(gaps, sorted, ms)
+  }
+
+  usual
+}
+
+proof fn middle_speaks_for_most(gaps: [Int], sorted: [Int], ms: Int) {
+  require not gaps.is_empty(), is_permutation(sorted, gaps), sorted.sorted((a, b) => a < b)
+
+  spec middle = (gaps.size - 1) / 2
+  claim (2 * ms < 3 * sorted[middle]) == is_under_most(ms, gaps)
+
+  prove gaps.count(gap => 2 * ms < 3 * gap) == sorted.count(gap => 2 * ms < 3 * gap)
+  if 2 * ms < 3 * sorted[middle] {
+    prove sorted[middle..].all(gap => 2 * ms < 3 * gap)
+    prove sorted[middle..].count(gap => 2 * ms < 3 * gap) == gaps.size - middle
+  } else {
+    prove sorted[..middle + 1].count(gap => 2 * ms < 3 * gap) == 0
+  }
 }
 
 pub fn is_short(ms: Int, usual: Int?, dot: Dot) -> Bool {
@@ -37,6 +61,11 @@ pub fn short_gaps(attempts: [Attempt], dot: Dot) -> List<Fault> {
   usual = usual_letter_gap(attempts)
   var faults = List<Fault>()
   for i in 1..attempts.size {
+    invariant every fault: Fault {
+      faults.has(fault)
+        == (is_short(fault.ms, usual, dot) and any j in 1..i { is_on_word_gap(fault, j, attempts) })
+    }
+
     if attempts[i].word == attempts[i - 1].word { continue }
     if gap_before(i, attempts) is some(ms) and is_short(ms, usual, dot) {
       faults.push(Fault { rhythm: :word_gap, at: attempts[..i].sum(it => it.tones.size), ms })
@@ -44,18 +73,6 @@ pub fn short_gaps(attempts: [Attempt], dot: Dot) -> List<Fault> {
   }
 
   faults
-}
-
-// Whether the round has gaps between words, and every one of them counts.
-pub fn are_word_gaps_judged(attempts: [Attempt]) -> Bool {
-  var has_any = false
-  for i in 1..attempts.size {
-    if attempts[i].word == attempts[i - 1].word { continue }
-    if gap_before(i, attempts) is none { return false }
-    has_any = true
-  }
-
-  has_any
 }
 
 // The index of the first tone of each later word that she has begun, or is about to.

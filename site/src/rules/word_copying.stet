@@ -20,14 +20,17 @@ pub fn WordCopy.only_miss(self) -> Hearing? {
   claim every hearing: Hearing { (result == hearing) == is_only_miss(hearing, self) }
 
   if @typed.size != @played.size { return none }
-  var miss: Hearing? = none
+  var wrong_at: Int? = none
   for i, played in @played {
+    invariant if wrong_at is some(at) { 0 <= at < i }
+    invariant every j in 0..i { (@typed[j] == @played[j]) == (wrong_at != j) }
+
     if @typed[i] == played { continue }
-    if miss is not none { return none }
-    miss = Hearing { played, typed: @typed[i] }
+    if wrong_at is not none { return none }
+    wrong_at = i
   }
 
-  miss
+  wrong_at.map(at => Hearing { played: @played[at], typed: @typed[at] })
 }
 
 // Case doesn't matter, and nor does how many spaces there are between words.
