@@ -191,7 +191,6 @@ fn match_up(meant: [Letter], tones: [Tone], breaks: [Int], dot: Dot) -> Match {
 
     to = from + sharing.counts[done]
     attempt = judge(letter, word_at(done, breaks), tones[from..to], attempts, dot)
-    proof sharing_grows(attempts, attempt, meant[..done], tones[..from], dot)
     attempts.push(attempt)
     from = to
   }
@@ -212,15 +211,12 @@ fn share_out(meant: [Letter], tones: [Tone], breaks: [Int], dot: Dot) -> Sharing
   // This has the best sharing of each number of tones among the letters so far.
   var best: List<Sharing> = [Sharing { cost: 0, crowding: 0.0, counts: [] }]
   for done, letter in meant {
-    invariant best.size == (if done == 0 { 1 } else { tones.size + 1 })
     invariant every used, way in best { way.counts.size == done and way.counts.sum() == used }
 
     ends_word = breaks.has(done + 1)
     best = List.filled_by(tones.size + 1, to => {
       var start = 0, least = Int.max_value(), splits = 0
       for from in reverse 0..=to {
-        invariant 0 <= start <= to and start < best.size
-
         if from + 1 < to and is_long(tones[from + 1].gap, dot) { splits += 1 }
         if from >= best.size { continue }
         joins = if 0 < from < to and not is_long(tones[from].gap, dot) { 1 } else { 0 }

@@ -42,9 +42,7 @@ proof fn middle_speaks_for_most(gaps: [Int], sorted: [Int], ms: Int) {
   spec middle = (gaps.size - 1) / 2
   claim (2 * ms < 3 * sorted[middle]) == is_under_most(ms, gaps)
 
-  prove gaps.count(gap => 2 * ms < 3 * gap) == sorted.count(gap => 2 * ms < 3 * gap)
   if 2 * ms < 3 * sorted[middle] {
-    prove sorted[middle..].all(gap => 2 * ms < 3 * gap)
     prove sorted[middle..].count(gap => 2 * ms < 3 * gap) == gaps.size - middle
   } else {
     prove sorted[..middle + 1].count(gap => 2 * ms < 3 * gap) == 0

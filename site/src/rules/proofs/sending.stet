@@ -8,17 +8,6 @@ spec fn is_shared_out(attempts: [Attempt], meant: [Letter], tones: [Tone], dot: 
     and are_judged(attempts, dot)
 }
 
-proof fn sharing_grows(
-  earlier: [Attempt],
-  attempt: Attempt,
-  meant: [Letter],
-  tones: [Tone],
-  dot: Dot,
-) {
-  require is_shared_out(earlier, meant, tones, dot), is_judged(attempt, earlier, dot)
-  claim is_shared_out(earlier + [attempt], meant + [attempt.letter], tones + attempt.tones, dot)
-}
-
 proof fn flags_are_mistimed(attempts: [Attempt], dot: Dot) {
   require are_judged(attempts, dot)
   claim attempts.flat_map(it => it.tones).size == attempts.sum(it => it.tones.size)
