@@ -1,8 +1,8 @@
 // What sending in a round does to her record, saved and on the screen.
 import json
-import test_tabs { BrowserTab, css, wait }
-import ./operator { FakeSpeaker, answer, heard, open_as, perfect, send }
-import ./rules/helpers { learner, letters, tapped }
+import test_tabs { BrowserTab, css, open_tab, wait }
+import ./operator { FakeSpeaker, answer, heard, heard_words, open_as, perfect, send }
+import ./rules/helpers { learner, letters, spaced, tapped, word_learner }
 import ./rules/progress { Progress }
 import ./speaker { Speaker }
 
@@ -223,4 +223,45 @@ test "whatever her tries, a rhythm needs three good rounds after the one that la
 
     tab.press_in("Morse key", "enter")
   }
+}
+
+test "no copying or sending of words changes her scores, and retries take one off just once" {
+  set_time_limit(120s)
+  tab = open_as(word_learner(6))
+  tab.set_frame_rate(4)
+  tab.click("Start listening")
+  for (tries, left) in [([300, 700], 3), ([700, 700], 2)] {
+    text = heard_words().join(" ")
+    answer(tab, text)
+    for gap in tries {
+      send(tab, spaced(text, [700, gap]))
+      tab.press("enter")
+    }
+
+    expect stored(tab).hand.rhythms.map(it => (it.what, Int(it.passes_left))) == [(:word_gap, left)]
+    expect stored(tab).ear == word_learner(6).ear
+    tab.press("enter")
+  }
+}
+
+test "a tab of words and a tab of groups add to the same record" {
+  one = open_as(word_learner(6))
+  one.click("Start listening")
+  played = heard_words()
+  other = open_tab("/")
+  other.click("Groups")
+  other.click("Start listening")
+  answer(other, heard())
+  after_group = stored(other).ear
+  answer(one, "{played[0]} ? ?")
+  expect after_group.copies == learner(6).ear.copies + 1 and stored(other).ear == after_group
+  expect other.texts(css("#missed-words .name")) == played[1..] and stored(one).mode == :groups
+}
+
+test "a copy of words that were erased unbeknown to this tab lists nothing" {
+  tab = open_as(word_learner(6))
+  tab.click("Start listening")
+  tab.store(:local, "progress", json.encode(Progress()), is_heard: false)
+  answer(tab, "? ? ?")
+  expect stored(tab) == Progress()
 }
