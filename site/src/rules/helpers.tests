@@ -2,6 +2,7 @@ import random { Rng }
 import ./morse { Group, Letter }
 import ./copying { Hearing }
 import ./drill { Drill }
+import ./own_words { OwnWords }
 import ./progress { Progress }
 import ./sending { Review }
 import ./timing { Tone }
@@ -125,4 +126,10 @@ pub fn word_learner(letter_count: Int) -> Progress {
   var learned = learner(letter_count)
   learned.choose(:words)
   learned
+}
+
+pub fn own_list(text: Str) -> OwnWords {
+  var own = OwnWords()
+  for word in text.words() { own.add(letters(word)) }
+  own
 }

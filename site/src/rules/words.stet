@@ -78,6 +78,14 @@ pub fn call_sign(known: [Letter], core: [Letter], edit rng: Rng) -> Group {
   sign
 }
 
+pub fn has_call_sign_shape(letters: [Letter]) -> Bool {
+  claim result == is_call_sign(letters)
+
+  digit_at = letters.find_where(letter => letter.is_digit()) else return false
+  suffix = letters[digit_at + 1..]
+  1 <= digit_at <= 2 and 2 <= suffix.size <= 3 and not suffix.any(letter => letter.is_digit())
+}
+
 // One or two letters, a digit, and two or three letters.
 pub spec fn is_call_sign(sign: [Letter]) -> Bool {
   any at in 1..=2 {
