@@ -44,6 +44,8 @@ claim never uses Storage.set except [
   saved.record_sending,
   saved.erase_progress,
   saved.choose_mode,
+  saved.add_own_word,
+  saved.remove_own_word,
   saved.set_speed,
   saved.set_pitch,
   saved.set_volume,

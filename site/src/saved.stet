@@ -2,6 +2,8 @@
 import json { Json }
 import storage
 import ./rules/copying { Hearing }
+import ./rules/morse { Letter }
+import ./rules/own_words { OwnWords }
 import ./rules/progress { Mode, Progress }
 import ./rules/sending { Review }
 import ./rules/timing { Speed }
@@ -13,11 +15,16 @@ pub data Settings is Json { speed: Speed = 8, voice: Voice = Voice {} }
 live progress_slot = storage.slot("progress", Progress())
 live settings_slot = storage.slot("settings", Settings {})
 
+// Her list has a slot of its own, so that it outlasts her progress and can't disturb it.
+live own_words_slot = storage.slot("own_words", OwnWords())
+
 pub live learned = @progress_slot.value
 pub live ear = @learned.ear
 pub live hand = @learned.hand
 pub live is_unreadable = @progress_slot.is_unreadable
 pub live settings = @settings_slot.value
+pub live own = @own_words_slot.value
+pub live is_own_unreadable = @own_words_slot.is_unreadable
 
 pub fn record_copy(hearings: [Hearing]) { @progress_slot.change(it => it.record_copy(hearings)) }
 
@@ -30,6 +37,10 @@ pub fn record_sending(review: Review, earlier: [Review]) {
 pub fn erase_progress() { @progress_slot.set(Progress()) }
 
 pub fn choose_mode(mode: Mode) { @progress_slot.change(it => it.choose(mode)) }
+
+pub fn add_own_word(entry: [Letter]) { @own_words_slot.change(it => it.add(entry)) }
+
+pub fn remove_own_word(entry: [Letter]) { @own_words_slot.change(it => it.remove(entry)) }
 
 pub fn set_speed(speed: Speed) { @settings_slot.change(it => it.speed = speed) }
 

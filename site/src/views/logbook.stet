@@ -9,12 +9,14 @@ import ../rules/morse { Letter }
 import ../rules/reading { words_a_minute }
 import ../saved
 import ../screens
+import ./own_list { OwnList }
 import ./parts { Code }
 
 pub view Logbook() {
   <div class="panels">
     <div class="records"><EarRecord/><HandRecord/></div>
     <WordCounts/>
+    <OwnList/>
     <section class="panel" aria-label="Letter by letter">
       <header>
         <h2>"Letter by letter"</h2>
