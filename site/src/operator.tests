@@ -36,8 +36,12 @@ pub fn heard() -> Text {
   )
 }
 
-pub fn open_as(learned: Progress) -> BrowserTab {
+pub fn open_as(learned: Progress, own: Str = "") -> BrowserTab {
   tab = open_blank_tab()
+  if own != "" {
+    tab.store(:local, "own_words", json.encode(helpers.own_list(own)))
+  }
+
   tab.store(:local, "progress", json.encode(learned))
   tab.visit("/")
   tab

@@ -35,7 +35,7 @@ var tries: List<Review> = []
 var rng = random.new(Random.below(1 << 48))
 
 pub fn begin() {
-  next = drill.next(saved.learned, edit @rng)
+  next = drill.next(saved.learned, saved.own, edit @rng)
   @stage = :copying(next)
   sound.play(next.groups)
 }

@@ -2,6 +2,7 @@
 import random { Rng }
 import ./ear { Ear, Pair }
 import ./morse { Group, Letter }
+import ./own_words { OwnWords }
 import ./progress { Mode, Progress }
 import ./sending { Review, Rhythm }
 import ./timing { Tone }
@@ -30,7 +31,7 @@ pub fn Drill.review(self, tones: [Tone]) -> Review {
   sending.review(@letters(), tones, breaks: @breaks())
 }
 
-pub fn next(progress: Progress, edit rng: Rng) -> Drill {
+pub fn next(progress: Progress, own: OwnWords, edit rng: Rng) -> Drill {
   // She's never asked for a letter that hasn't arrived.
   claim every group in result.groups {
     every letter in group { Letter.all[..progress.ear.scores.size].has(letter) }
@@ -50,7 +51,7 @@ pub fn next(progress: Progress, edit rng: Rng) -> Drill {
     is_word_round(result.groups, progress.ear.scores.size)
   }
 
-  if progress.next_mode() == :words { return word_round(progress, edit rng) }
+  if progress.next_mode() == :words { return word_round(progress, own, edit rng) }
   focus = choose_focus(progress, edit rng)
   sizes = group_sizes(progress.ear.scores.size)
   focused = rng.below(sizes.size)
@@ -132,25 +133,55 @@ spec fn is_word(word: [Letter]) -> Bool {
   2 <= word.size <= 5 and word.all(it => not it.is_digit())
 }
 
-// There's room for a missed word, a word with a rhythm and a call sign, all in one round.
-fn word_round(progress: Progress, edit rng: Rng) -> Drill {
+// There's room for a missed word, a word with a rhythm and a call sign, all in one round. One of
+// her own entries may have a place that those leave.
+fn word_round(progress: Progress, own: OwnWords, edit rng: Rng) -> Drill {
   claim result.mode == :words and is_word_round(result.groups, progress.ear.scores.size)
   claim every word in result.groups { progress.ear.knows_all(word) }
 
   heard = progress.ear
-  usable = usable_words(heard)
+  hers = own.entries.filter(entry => heard.knows_all(entry))
+
+  // A built-in word that's also hers is no filler, or hers would be in far more than half the
+  // rounds.
+  fillers = usable_words(heard).filter(word => not hers.has(word))
+  usable = fillers + hers.filter_map(entry => Word.of(entry))
   rhythm = rhythm_for_words(progress, usable, edit rng)
   core = rhythm?.letters() else []
   missed = troubles.pressing(progress.words.missed).map(it => it.what)
   to_repeat = rng.choice(missed.filter(word => heard.knows_all(word)))
+  with_core = rng.choice(usable.filter(word => rhythm is not none and words.has_core(word, core)))
+  sign_core = if with_core is none { core } else { List<Letter>() }
 
-  // With no rhythm to practice, this is any word at all.
-  with_core = rng.choice(usable.filter(word => words.has_core(word, core)))
-  sign = call_sign_for(heard, if with_core is none { core } else { [] }, edit rng)
-  plain =
-    different_words([to_repeat, with_core], usable, if sign is none { 3 } else { 2 }, edit rng)
-  groups = shuffled(plain, sign, heard, edit rng)
+  var plain = List<Word>()
+  if to_repeat is some(word) { plain.push(word) }
+  if with_core is some(word) and not plain.has(word) { plain.push(word) }
+  count = if heard.has_digit() { 2 } else { 3 }
+  var sign = call_sign_for(heard, sign_core, edit rng)
+  if own_turn(hers, plain, count, sign_core, edit rng) is some(entry) {
+    if Word.of(entry) is some(word) { plain.push(word) } else { sign = entry }
+  }
+
+  groups = shuffled(filled_up(plain, fillers, count, edit rng), sign, heard, edit rng)
   Drill { mode: :words, groups, focus: rhythm.map(it => Focus.rhythm(it)) else :mixed }
+}
+
+// Half the time, one of the entries that the round can take. A word needs one of its `count` places
+// to be free, and a call sign needs the rhythm that the made-up one would have had.
+fn own_turn(
+  hers: [Group],
+  chosen: [Word],
+  count: Int,
+  sign_core: [Letter],
+  edit rng: Rng,
+) -> Group? {
+  fitting = hers.filter(entry => match Word.of(entry) {
+    some(word) => chosen.size < count and not chosen.has(word)
+    none => words.has_core(entry, sign_core)
+  })
+
+  entry = try rng.choice(fitting)
+  if rng.chance(0.5) { entry } else { none }
 }
 
 fn call_sign_for(heard: Ear, core: [Letter], edit rng: Rng) -> Group? {
@@ -201,17 +232,15 @@ fn rhythm_for_words(progress: Progress, usable: [Word], edit rng: Rng) -> Rhythm
   rng.choice(choices)
 }
 
-fn different_words(wanted: [Word?; 2], usable: [Word], count: Int, edit rng: Rng) -> List<Word> {
-  proved require count >= 2
+fn filled_up(wanted: [Word], fillers: [Word], count: Int, edit rng: Rng) -> List<Word> {
+  proved require wanted.size <= count and are_different(wanted)
   claim result.size == count and are_different(result)
-  claim every word in result { usable.has(word) or wanted[0] == word or wanted[1] == word }
+  claim every word in result { fillers.has(word) or wanted.has(word) }
 
-  var chosen = List<Word>()
-  if wanted[0] is some(word) { chosen.push(word) }
-  if wanted[1] is some(word) and not chosen.has(word) { chosen.push(word) }
+  var chosen: List<Word> = wanted
   while chosen.size < count {
-    others = usable.filter(word => not chosen.has(word))
-    chosen.push(rng.choice(others) else panic("six letters spell a dozen words"))
+    others = fillers.filter(word => not chosen.has(word))
+    chosen.push(rng.choice(others) else panic("six letters spell a dozen words besides her ten"))
   }
 
   chosen

@@ -1,10 +1,12 @@
 import ./copying
-import ./helpers { groups, learner, letters, review_words, sketch_of, spaced, tapped, word_learner }
+import ./helpers {
+  groups, learner, letters, own_list, review_words, sketch_of, spaced, tapped, word_learner,
+}
 import ./word_copying
 
 fn spelled(learned: Progress, seed: Int) -> Text {
   var rng = random.new(seed)
-  next(learned, edit rng).groups.map(group => morse.spell(group)).join(" ")
+  next(learned, OwnWords(), edit rng).groups.map(group => morse.spell(group)).join(" ")
 }
 
 test "the first group has both first letters" (seed: u32) {
@@ -56,14 +58,15 @@ test "groups target the latest three rhythms other than the gap between words" {
   expect learned.hand.rhythms.size == 4 and learned.hand.rhythms[0].what == :word_gap
 
   var rng = random.new(0)
-  focuses = List.filled_by(30, _ => next(learned, edit rng).focus)
+  focuses = List.filled_by(30, _ => next(learned, OwnWords(), edit rng).focus)
   due = learned.hand.rhythms[1..].map(it => Focus.rhythm(it.what))
   expect focuses.all(it => due.has(it)) and due.all(it => focuses.has(it))
 }
 
-fn rounds(learned: Progress) -> List<List<Text>> {
+fn rounds(learned: Progress, own: Str = "", count: Size = 60) -> List<List<Text>> {
   var rng = random.new(0)
-  List.filled_by(60, _ => next(learned, edit rng).groups.map(word => morse.spell(word)))
+  entries = own_list(own)
+  List.filled_by(count, _ => next(learned, entries, edit rng).groups.map(word => morse.spell(word)))
 }
 
 fn is_signed(word: Str) -> Bool { word.bytes.any(byte => byte.is_digit()) }
@@ -142,4 +145,73 @@ test "a rhythm that no word has, or the gap between words, still leaves a whole 
   fuse(edit learned, "KK")
   learned.record_sending(review_words("US ME", spaced("US ME", [300])), [])
   expect rounds(learned).all(round => Set.of(round).size == 3)
+}
+
+fn times_played(drawn: [List<Text>], word: Str) -> Int { drawn.count(round => round.has(word)) }
+
+// Whether 70 to 130 of 200 rounds have one of these entries.
+fn is_about_half(drawn: [List<Text>], entries: Str) -> Bool {
+  wanted = entries.words().list()
+  drawn.size == 200 and 70 <= drawn.count(round => wanted.any(word => round.has(word))) <= 130
+}
+
+test "her one entry is in about half the rounds, and in every place" {
+  drawn = rounds(word_learner(12), own: "ANNA", count: 200)
+  expect is_about_half(drawn, "ANNA")
+  expect [0, 1, 2].all(place => drawn.any(round => round[place] == "ANNA"))
+}
+
+test "each entry gets its turn, and her call sign takes the place of the made-up one" {
+  drawn = rounds(word_learner(36), own: "ANNA LEEDS W1AW", count: 200)
+  expect is_about_half(drawn, "ANNA LEEDS W1AW")
+  expect ["ANNA", "LEEDS", "W1AW"].all(entry => times_played(drawn, entry) >= 15)
+  expect drawn.all(round => round.count(word => is_signed(word)) == 1)
+}
+
+test "an entry waits for all its letters, and takes no turn from the others" {
+  (count, own, due) =
+    each((12, "LEEDS ANNA W1AW", "ANNA"), (26, "K5MM LEEDS", "LEEDS"), (33, "W1AW K5MM", "K5MM"))
+  drawn = rounds(word_learner(count), own: own, count: 200)
+  expect is_about_half(drawn, due)
+  expect own.words().list().all(entry => entry == due or times_played(drawn, entry) == 0)
+}
+
+test "ten built-in words of hers are still in about half the rounds, and never twice in one" {
+  own = "US ME USE SEE SUM SUE RUM EMU SEEM SURE"
+  drawn = rounds(word_learner(6), own: own, count: 200)
+  expect is_about_half(drawn, own) and drawn.all(round => Set.of(round).size == 3)
+  expect own.words().list().all(entry => times_played(drawn, entry) > 0)
+}
+
+// Of her entries and the built-in words, CQ is in just CQ, QZ in just K1QZ, and K5 in none.
+test "a missed word and a rhythm come first, and hers have half of the rounds with room" {
+  (count, missed, fused, own, due) = each(
+    (36, "SEEM", "", "ANNA", "ANNA"),
+    (36, "", "CQ", "ANNA", "ANNA"),
+    (26, "SEEM", "CQ", "ANNA", "ANNA"),
+    (36, "SEEM", "CQ", "ANNA W1AW", "W1AW"),
+    (36, "SEEM", "K5", "ANNA W1AW", "ANNA"),
+    (36, "SEEM", "QZ", "W1AW K1QZ", "K1QZ"),
+    (12, "ANNA", "", "ANNA PAUL", "PAUL"),
+  )
+  var learned = word_learner(count)
+  if missed != "" { miss(edit learned, missed) }
+  if fused != "" { fuse(edit learned, fused) }
+  drawn = rounds(learned, own: own, count: 200)
+  expect missed == "" or times_played(drawn, missed) == 200
+  expect drawn.all(round => Set.of(round).size == 3 and round.any(word => word.contains(fused)))
+  expect is_about_half(drawn, due)
+  expect own.words().list().all(it => it == due or it == missed or times_played(drawn, it) == 0)
+}
+
+test "a word of hers can be the one with a rhythm" {
+  var learned = word_learner(12)
+  fuse(edit learned, "NN")
+  expect not rounds(learned).any(round => round.any(word => word.contains("NN")))
+  expect rounds(learned, own: "ANNA PAUL").all(round => round.has("ANNA"))
+}
+
+test "groups are the same whatever her list" {
+  learned = learner(each(2, 12, 36))
+  expect rounds(learned, own: "ANNA MM W1AW") == rounds(learned)
 }

@@ -115,3 +115,10 @@ test "missed words are listed by their latest miss, until three copies running a
 
   expect json.decode<Progress>(json.encode(learned)) == learned
 }
+
+test "her own words and call sign are marked, paired, listed and counted like any others" {
+  after = after_copies(learner(36), [("ANNA W1AW SUN", "ANNE W1AM SUN")])
+  expect (pairs_of(after), missed_by(after)) == ("EA 3, MW 3", "ANNA 3")
+  expect after.words.words == Count { heard: 2, right: 1 }
+  expect after.words.call_signs == Count { heard: 1, right: 0 }
+}

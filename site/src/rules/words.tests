@@ -2,9 +2,9 @@ import ./helpers { letters }
 
 fn spelled() -> List<Text> { all.map(word => morse.spell(word)) }
 
-test "there are at least 300 different words, and twelve from the first six letters" {
+test "there are at least 300 different words, and twelve from six letters besides any ten of hers" {
   expect all.size >= 300 and Set.of(spelled()).size == all.size
-  expect spelled().count(word => word.bytes.all(byte => "KMURES".has(byte))) >= 12
+  expect spelled().count(word => word.bytes.all(byte => "KMURES".has(byte))) >= 12 + 10
   expect ["CQ", "RST", "USE", "SEEM", "SURE"].all(word => spelled().has(word))
 }
 

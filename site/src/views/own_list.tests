@@ -1,7 +1,7 @@
 import json
 import test_tabs { BrowserTab, css, open_blank_tab, open_tab }
-import ../operator { FakeSpeaker, open_as }
-import ../rules/helpers { own_list, word_learner }
+import ../operator { FakeSpeaker, answer, heard_words, open_as, send }
+import ../rules/helpers { own_list, spaced, word_learner }
 import ../speaker { Speaker }
 
 with test_tabs, Speaker = FakeSpeaker {}
@@ -129,4 +129,55 @@ test "a full list fits a phone" {
   tab.resize(360, 740)
   for text in "AB CD EF GH IJ KL MN OP QR ST".words() { add(tab, "{text}1WWW") }
   expect tab.is_visible("10 of 10") and not tab.overflows_horizontally(css("html"))
+}
+
+// Copies rounds right until one has this entry, which she's left to copy.
+fn reach_round_with(tab: BrowserTab, entry: Str) {
+  for _ in 0..30 {
+    if heard_words().has(entry) { return }
+    answer(tab, heard_words().join(" "))
+    tab.press("enter")
+  }
+
+  panic("{entry} was never played")
+}
+
+test "a change applies from the next round, and a missed word that she removes stays missed" {
+  set_time_limit(120s)
+  tab = open_as(word_learner(36))
+  tab.click("Start listening")
+  played = heard_words()
+  tab.click("Logbook")
+  add(tab, "ANNA")
+  tab.click("Practice")
+  tab.click("Play again")
+  expect heard_words() == played
+
+  reach_round_with(tab, "ANNA")
+  answer(tab, heard_words().join(" ").replace("ANNA", "ANNE"))
+  tab.click("Logbook")
+  tab.click("Remove ANNA")
+  tab.click("Practice")
+  for left in ["3 clean word rounds", "2 clean word rounds", "1 clean word round"] {
+    expect tab.texts(css("#missed-words .name")) == ["ANNA"]
+    expect tab.name_of(css("#missed-words .passes")) == "{left} to go"
+    tab.press_in("Morse key", "enter")
+    expect heard_words().has("ANNA")
+    answer(tab, heard_words().join(" "))
+  }
+
+  expect tab.count(css("#missed-words .name")) == 0
+}
+
+test "her call sign is copied and sent like any other" {
+  set_time_limit(120s)
+  tab = open_as(word_learner(36), own: "JQ0YJQ")
+  tab.set_frame_rate(4)
+  tab.click("Start listening")
+  reach_round_with(tab, "JQ0YJQ")
+  text = heard_words().join(" ")
+  answer(tab, text)
+  send(tab, spaced(text, [700, 700]))
+  tab.press("enter")
+  expect tab.is_visible("You copied 3 of 3") and tab.is_visible("Sent cleanly")
 }
