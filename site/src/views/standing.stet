@@ -1,5 +1,6 @@
 // Where she stands: her letters, and what her ear and her hand are each working on.
 import icons { Icon }
+import ../round
 import ../rules/ear { hearings_kept, points_needed }
 import ../rules/morse { Group, Letter }
 import ../rules/troubles { passes_to_clear }
@@ -67,20 +68,7 @@ pub view Troubles() {
       }
       <Rest count={saved.ear.pairs.size}>"Letters that you confuse get paired up here."</Rest>
     </div>
-    if saved.learned.is_open(:words) {
-      <div id="missed-words" class="troubles ear">
-        <h2><Icon name={icons.ear}/>"Missed words"</h2>
-        for i, it in troubles.pressing(saved.learned.words.missed) key i {
-          <Trouble
-            name={morse.spell(it.what)}
-            groups={[it.what]}
-            passes_left={it.passes_left}
-            needs_words={true}
-          />
-        }
-        <Rest count={saved.learned.words.missed.size}>"Words that you miss get listed here."</Rest>
-      </div>
-    }
+    if saved.learned.is_open(:words) { <MissedWords/> }
     <div id="rhythms" class="troubles hand">
       <h2><Icon name={icons.hand}/>"Timing to work on"</h2>
       for i, it in troubles.pressing(saved.hand.rhythms) key i {
@@ -94,6 +82,31 @@ pub view Troubles() {
       <Rest count={saved.hand.rhythms.size}>"Rhythms that trip you up get listed here."</Rest>
     </div>
   </section>
+}
+
+// One of these is in every word round, so the list would give it away while she copies.
+view MissedWords() {
+  live missed = saved.learned.words.missed
+  live is_copying = round.stage is :copying(drill) and drill.mode == :words
+
+  <div id="missed-words" class="troubles ear">
+    <h2><Icon name={icons.ear}/>"Missed words"</h2>
+    if @is_copying and not @missed.is_empty() {
+      <p class="muted">
+        "{@missed.size.with_noun("missed word", "missed words")}, hidden until your copy is checked."
+      </p>
+    } else {
+      for i, it in troubles.pressing(@missed) key i {
+        <Trouble
+          name={morse.spell(it.what)}
+          groups={[it.what]}
+          passes_left={it.passes_left}
+          needs_words={true}
+        />
+      }
+      <Rest count={@missed.size}>"Words that you miss get listed here."</Rest>
+    }
+  </div>
 }
 
 // She has these letters before any gap between words can be listed.

@@ -1,7 +1,8 @@
-import test_tabs { css, open_tab }
-import ../operator { FakeSpeaker, answer, copy_first, heard, open_as, perfect, send }
-import ../rules/helpers { learner, letters, tapped }
+import test_tabs { BrowserTab, css, open_tab }
+import ../operator { FakeSpeaker, answer, copy_first, heard, heard_words, open_as, perfect, send }
+import ../rules/helpers { groups, learner, letters, tapped, word_learner }
 import ../rules/sending
+import ../rules/word_copying
 import ../speaker { Speaker }
 
 with test_tabs, Speaker = FakeSpeaker {}
@@ -98,4 +99,48 @@ test "two tabs add to the same scores" {
   second = copy_first(other)
   answer(one, first)
   expect other.is_visible("Hear K: {times(first + second, 'K')} of 10")
+}
+
+fn open_having_missed(text: Str) -> BrowserTab {
+  var learned = word_learner(12)
+  learned.record_words(word_copying.mark(groups(text), "? ".repeat(groups(text).size)))
+  open_as(learned)
+}
+
+// This looks at the text for screen readers too, and at the labels and tips.
+fn mentions(tab: BrowserTab, word: Str) -> Bool {
+  labelled = ["aria-label", "aria-description", "title", "data-tip"].map(it => "[{it}*={word}]")
+  tab.screen().contains(word)
+    or tab.has_text(css("body"), word)
+    or tab.count(css(labelled.join(", "))) > 0
+}
+
+test "a missed word is only counted from when a word round plays until it's marked" {
+  tab = open_having_missed("PLANT")
+  expect mentions(tab, "PLANT")
+  tab.click("Start listening")
+  played = heard_words()
+  expect played.has("PLANT") and not mentions(tab, "PLANT")
+  expect tab.is_visible("1 missed word, hidden until your copy is checked.")
+  expect tab.count(css("#missed-words button")) == 0
+
+  // Neither of these ends the round.
+  answer(tab, "? ?")
+  tab.click("Groups")
+  expect not mentions(tab, "PLANT")
+
+  answer(tab, played.join(" "))
+  expect tab.texts(css("#missed-words .name")) == ["PLANT"]
+
+  // A group has no word to give away.
+  tab.press("enter")
+  tab.click("Words")
+  expect tab.is_visible("Your copy") and tab.texts(css("#missed-words .name")) == ["PLANT"]
+}
+
+test "the count has the missed words that are waiting too" {
+  tab = open_having_missed("PLANT SUN RUN MEN")
+  expect tab.is_visible("1 more waiting")
+  tab.click("Start listening")
+  expect tab.texts(css("#missed-words p")) == ["4 missed words, hidden until your copy is checked."]
 }
