@@ -23,7 +23,12 @@ pub view Letters() {
         }
       }
     </div>
-    <p id="outlook" class="muted">{outlook(saved.ear)}</p>
+    <p id="outlook" class="muted">
+      {outlook(saved.ear)}
+      if saved.learned.mode == :words and saved.ear.upcoming() is not none {
+        " Only Groups earns new letters."
+      }
+    </p>
   </section>
 }
 

@@ -1,3 +1,4 @@
+import json
 import test_tabs { BrowserTab, css, open_tab }
 import ../operator { FakeSpeaker, answer, copy_first, heard, heard_words, open_as, perfect, send }
 import ../rules/helpers { groups, learner, letters, tapped, word_learner }
@@ -143,4 +144,18 @@ test "the count has the missed words that are waiting too" {
   expect tab.is_visible("1 more waiting")
   tab.click("Start listening")
   expect tab.texts(css("#missed-words p")) == ["4 missed words, hidden until your copy is checked."]
+}
+
+test "only Groups earns new letters, which is said while Words is chosen and some are to come" {
+  note = "Only Groups earns new letters."
+  tab = open_having_missed("PLANT")
+  tab.click("Start listening")
+  expect tab.texts(css("#outlook"))
+    == ["I arrives when every letter has 9 of its last 10 right. So far W has 1. {note}"]
+  tab.click("Groups")
+  expect tab.has_text(css("#outlook"), "I arrives") and not mentions(tab, "Only")
+  for count in [35, 36] {
+    tab.store(:local, "progress", json.encode(word_learner(count)))
+    expect tab.has_text(css("#outlook"), note) == (count == 35)
+  }
 }
