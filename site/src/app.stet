@@ -6,6 +6,7 @@ import widgets/tooltips
 import ./keying
 import ./round
 import ./rules/ear { Ear }
+import ./rules/own_words { OwnWords }
 import ./saved
 import ./scratch
 import ./screens { Screen }
@@ -14,6 +15,7 @@ import ./speaker { Speaker, WebAudio }
 import ./views/free_key { FreeKey }
 import ./views/listen { CopyForm }
 import ./views/logbook { Logbook }
+import ./views/own_list { OwnList }
 import ./views/practice { Practice }
 import ./views/send { SendPanel }
 
@@ -36,6 +38,11 @@ claim never uses saved.record_words except [round.check]
 // Her listening record is started afresh only by erasing it, once she has agreed to that.
 claim never uses Ear.new except [saved.erase_progress, saved.progress_slot]
 claim before saved.erase_progress() { dialog.confirm returned true }
+
+// Only the Logbook's list changes her own words, so erasing her progress keeps them.
+claim never uses OwnWords.new except [saved.own_words_slot]
+claim never uses OwnWords.add except [OwnList]
+claim never uses OwnWords.remove except [OwnList]
 
 // There's no other way to change what's saved.
 claim never uses Storage.set except [

@@ -139,6 +139,12 @@ fn word_round(progress: Progress, own: OwnWords, edit rng: Rng) -> Drill {
   claim result.mode == :words and is_word_round(result.groups, progress.ear.scores.size)
   claim every word in result.groups { progress.ear.knows_all(word) }
 
+  // Whatever her list has, or no longer has, one of her latest three missed words is played.
+  spec latest = progress.words.missed[..min(progress.words.missed.size, 3)]
+  claim if latest.any(it => progress.ear.knows_all(it.what)) {
+    latest.any(it => result.groups.has(it.what))
+  }
+
   heard = progress.ear
   hers = own.entries.filter(entry => heard.knows_all(entry))
 
@@ -153,35 +159,61 @@ fn word_round(progress: Progress, own: OwnWords, edit rng: Rng) -> Drill {
   with_core = rng.choice(usable.filter(word => rhythm is not none and words.has_core(word, core)))
   sign_core = if with_core is none { core } else { List<Letter>() }
 
-  var plain = List<Word>()
-  if to_repeat is some(word) { plain.push(word) }
-  if with_core is some(word) and not plain.has(word) { plain.push(word) }
-  count = if heard.has_digit() { 2 } else { 3 }
-  var sign = call_sign_for(heard, sign_core, edit rng)
-  if own_turn(hers, plain, count, sign_core, edit rng) is some(entry) {
-    if Word.of(entry) is some(word) { plain.push(word) } else { sign = entry }
-  }
-
-  groups = shuffled(filled_up(plain, fillers, count, edit rng), sign, heard, edit rng)
+  var picks = Picks(to_repeat, with_core, call_sign_for(heard, sign_core, edit rng))
+  picks.offer_turn(hers, sign_core, edit rng)
+  picks.fill_up(fillers, edit rng)
+  groups = shuffled(picks.plain, picks.sign, heard, edit rng)
   Drill { mode: :words, groups, focus: rhythm.map(it => Focus.rhythm(it)) else :mixed }
 }
 
-// Half the time, one of the entries that the round can take. A word needs one of its `count` places
-// to be free, and a call sign needs the rhythm that the made-up one would have had.
-fn own_turn(
-  hers: [Group],
-  chosen: [Word],
-  count: Int,
-  sign_core: [Letter],
-  edit rng: Rng,
-) -> Group? {
-  fitting = hers.filter(entry => match Word.of(entry) {
-    some(word) => chosen.size < count and not chosen.has(word)
-    none => words.has_core(entry, sign_core)
+// What has a place in a word round so far.
+type Picks { plain: List<Word>, sign: Group? }
+  claim @plain.size <= (if @sign is none { 3 } else { 2 }) and are_different(@plain)
+  claim if @sign is some(sign) { is_call_sign(sign) }
+
+fn Picks.new(first: Word?, second: Word?, sign: Group?) -> Picks {
+  proved require if sign is some(it) { is_call_sign(it) }
+  claim result.sign == sign
+  claim every word: Word { result.plain.has(word) == (first == word or second == word) }
+
+  var plain = List<Word>()
+  if first is some(word) { plain.push(word) }
+  if second is some(word) and not plain.has(word) { plain.push(word) }
+  Picks { plain, sign }
+}
+
+fn Picks.needs_word(self) -> Bool {
+  @plain.size < (if @sign is none { 3 } else { 2 })
+}
+
+// Half the time, takes one of her entries that fits. A word needs a free place, and a call sign
+// needs the rhythm that the made-up one has.
+fn Picks.offer_turn(edit self, hers: [Group], sign_core: [Letter], edit rng: Rng) {
+  proved require every entry in hers { is_word(entry) or is_call_sign(entry) }
+  claim every word in old @plain { @plain.has(word) }
+  claim every word in @plain { (old @plain).has(word) or hers.has(word) }
+  claim (@sign is none) == (old @sign is none)
+  claim if @sign is some(sign) { @sign == old @sign or hers.has(sign) }
+
+  fitting = hers.filter(entry => match Word.of(copy entry) {
+    some(word) => @needs_word() and not @plain.has(word)
+    none => @sign is not none and words.has_core(entry, sign_core)
   })
 
-  entry = try rng.choice(fitting)
-  if rng.chance(0.5) { entry } else { none }
+  entry = rng.choice(fitting) else return
+  if rng.chance(0.5) { return }
+  if Word.of(entry) is some(word) { @plain.push(word) } else { @sign = entry }
+}
+
+fn Picks.fill_up(edit self, fillers: [Word], edit rng: Rng) {
+  claim not @needs_word() and @sign == old @sign
+  claim every word in old @plain { @plain.has(word) }
+  claim every word in @plain { (old @plain).has(word) or fillers.has(word) }
+
+  while @needs_word() {
+    others = fillers.filter(word => not @plain.has(word))
+    @plain.push(rng.choice(others) else panic("six letters spell a dozen words besides her ten"))
+  }
 }
 
 fn call_sign_for(heard: Ear, core: [Letter], edit rng: Rng) -> Group? {
@@ -200,6 +232,7 @@ fn shuffled(plain: [Word], sign: Group?, heard: Ear, edit rng: Rng) -> List<Grou
   proved require if sign is some(it) { is_call_sign(it) and heard.knows_all(it) }
   claim is_word_round(result, heard.scores.size)
   claim every word in result { heard.knows_all(word) }
+  claim every word in plain { result.has(word) }
 
   var groups: List<Group> = [plain[0], plain[1], sign else plain[2]]
   prove not is_call_sign(plain[0]) and not is_call_sign(plain[1])
@@ -230,18 +263,4 @@ fn rhythm_for_words(progress: Progress, usable: [Word], edit rng: Rng) -> Rhythm
   }
 
   rng.choice(choices)
-}
-
-fn filled_up(wanted: [Word], fillers: [Word], count: Int, edit rng: Rng) -> List<Word> {
-  proved require wanted.size <= count and are_different(wanted)
-  claim result.size == count and are_different(result)
-  claim every word in result { fillers.has(word) or wanted.has(word) }
-
-  var chosen: List<Word> = wanted
-  while chosen.size < count {
-    others = fillers.filter(word => not chosen.has(word))
-    chosen.push(rng.choice(others) else panic("six letters spell a dozen words besides her ten"))
-  }
-
-  chosen
 }

@@ -2,9 +2,18 @@
 import icons { Icon }
 import ../rules/morse
 import ../rules/own_words { Refusal, most_entries }
+import ../rules/progress { Progress }
 import ../saved
 
 pub view OwnList() {
+  // Adding or removing an entry changes no score, pair, rhythm or missed word. These are the only
+  // functions that can change one, or start them afresh.
+  claim never uses Progress.record_copy
+  claim never uses Progress.record_words
+  claim never uses Progress.record_sending
+  claim never uses Progress.new
+  claim never uses Storage.set except [saved.add_own_word, saved.remove_own_word]
+
   var typed = ""
   var refusal: Refusal? = none
 
