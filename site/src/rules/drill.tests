@@ -215,3 +215,25 @@ test "groups are the same whatever her list" {
   learned = learner(each(2, 12, 36))
   expect rounds(learned, own: "ANNA MM W1AW") == rounds(learned)
 }
+
+// Up to five of her first `count` letters, which may or may not make an entry.
+fn any_letters(count: Int, edit rng: Rng) -> Group {
+  List.filled_by(rng.between(2, 5), _ => Letter.all[rng.below(count)])
+}
+
+test "whatever her list and her troubles, a round is whole and has its rhythm" (seed: u32) {
+  var rng = random.new(seed)
+  count = rng.between(6, 36)
+  var learned = word_learner(count), own = OwnWords()
+  for _ in 0..rng.below(30) {
+    own.add(any_letters(rng.between(count, 36), edit rng)) catch _ { continue }
+  }
+
+  for entry in rng.sample(own.entries, rng.below(3)) { miss(edit learned, morse.spell(entry)) }
+  fuse(edit learned, morse.spell(any_letters(count, edit rng)[..2]))
+  drill = next(learned, own, edit rng)
+  expect Set.of(drill.groups).size == 3 and learned.ear.knows_all(drill.letters())
+  if drill.focus is :rhythm(rhythm) {
+    expect drill.groups.any(word => words.has_core(word, rhythm.letters()))
+  }
+}
