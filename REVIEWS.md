@@ -41,3 +41,37 @@ README.md allows each of these, but they could hurt a learner.
 3. **The free key splits words that are sent as the page plays them.** CQ DE ANNA, with the page's own timing at its first speed of 8, shows as "C Q D E A N N A". Practice accepts such gaps, so a learner who copies what she hears gets no words there.
 4. **Tones of one length can get the opposite advice.** MMMM with 900 between letters, and 280 inside three of them, is reviewed as IIII with eight short dashes, and no split. A beginner, who has only K and M, will meet that group.
 5. **Progress that can't be read is replaced without asking.** The warning goes with her next copy. The old text is kept in the browser as "progress.unread", but the page has no way to get it back.
+
+## 2027-01-08, at dd23ba7
+
+This review looked where the one above didn't. The code hasn't changed since, so its three bugs still stand.
+
+### What I tried
+
+- **Other slips in sending,** on drawn rounds with textbook timing. One wrong letter of another length, an added or repeated letter, a false start at a letter, eight dots to correct a mistake, a stray first tap and a word left out brought no flag. Swapping two letters or words did, and so did two wrong letters. Repeating a word, or beginning a group again without Escape, did so in under 1% of tries.
+- **Steady hands in Practice.** In 10,500 drawn rounds of groups and words, every review was clean, and the tape was right after every tone.
+- **The free key.** It read 8,400 messages right with seven dots between words, at 4 to 24 wpm, with up to 10% of wobble. In 26,000 messages with changes of speed, it left alone the earlier words that it should. On the page, over 1,000 letters took about 4 ms a tone.
+- **The controls,** by key, mouse and touch events in Chromium, from 320 to 1,366 pixels wide. I tried quick taps, clicking away or leaving in the middle of a tone, a double click on Remove, sorting the Logbook, odd answers, blocked storage, and reloading with rhythms saved. A hidden missed word wasn't in the accessibility tree. I found no bug, but see the points for the owner. No real phone, screen reader or human sender was tried.
+
+### Bugs
+
+**1. Sending two letters in the wrong order, with perfect timing, is flagged as bad timing.**
+
+Each row was seen on the built page. She sends dots of 100 ms and dashes of 300, with 100 inside letters, 300 between letters and 700 between words.
+
+| The round | She sends | The right answer | What the page said |
+|-|-|-|-|
+| NFT KEN | FNT KEN, as one run of six letters | N and F are wrong, and there's no flag | "That read as FNTKEN", and four flags: a short dash in N, N and F fused, a long dot in F, and F split. No letter is called wrong. |
+| MSRES | MSERS | R and E are wrong, and there's no flag | "That read as MSERS", "A short gap fused R and E. It lasted 1.0 dots", and "R came out as EA" |
+| SUM SEEKS SURE | SEEKS SUM SURE | Wrong letters, and no flag | "That read as SEEKSSUM SURE", and six findings on timing, such as "SUM and SEEKS ran together. The gap lasted 3.0 dots" |
+
+README.md says that a letter with missing, extra or swapped strokes counts as wrong, and not as mistimed, and the page does say that of KMKM for KKMM. Here every tone and gap is exact, and the strokes aren't those of the round in its order, so it can't be a matter of timing alone. Unlike the first two bugs above, this needs no timing fault or habit. The false flags are saved under "Timing to work on". After the second row, each of the next three groups was "Picked to practice the gap from R to E". After the first, false flags had all three places in practice.
+
+I drew swaps of two neighbors with different numbers of strokes, and left out those such as SE for ES, whose strokes are the same either way. There was a false flag in 47 groups of 334 at six letters, 200 of 777 at sixteen, and 83 word rounds of 368 at six. There was none at two or four letters. Two wrong letters of other lengths in one group or word did it in 5 to 11% of tries from six letters on, and swapping two words in 35 to 67%.
+
+### For the owner to decide
+
+README.md rules out none of these, but they could hurt a learner.
+
+1. **On a phone, checking a copy of words can scroll its marks out of sight.** At 360 by 640, 390 by 664 and 390 by 844, with eight letters, the page jumps to the key. "You copied…" and all three words are then above the screen, and at the first two sizes so is nearly all of the model tape. She sees an empty tape and the key, and has to scroll back to learn what she got right and what to send. At 412 by 915 it all fits.
+2. **An Enter that's a moment late throws the review away.** The page offers "Done" on Enter, but a full try ends by itself after 1.2 seconds, and Enter then means "Next group". With Enter 1.25 seconds after her last tone, the next round began. The flags were saved, but the review had shown for only an instant, and there's no way back to it. Two quick Enters on her copy lose its marks in the same way. Should Enter wait briefly after its meaning changes?
