@@ -2,7 +2,7 @@
 import json
 import test_tabs { BrowserTab, css, open_tab, wait }
 import ./operator { FakeSpeaker, answer, heard, heard_words, open_as, perfect, send }
-import ./rules/helpers { learner, letters, spaced, tapped, word_learner }
+import ./rules/helpers { Fist, learner, letters, spaced, tapped, word_learner }
 import ./rules/progress { Progress }
 import ./speaker { Speaker }
 
@@ -183,6 +183,30 @@ test "a round that flags one rhythm still takes one off another" {
   reach_round(tab, "KMMK")
   try_each(tab, [kmmk_first_fused, kmmk])
   expect counts(tab) == ["KM 3", "MK 1"]
+}
+
+test "flags beside a slip are called a best guess, and are kept only once she sends it whole" {
+  set_time_limit(120s)
+  tab = open_as(Progress())
+  tab.set_frame_rate(4)
+  reach_round(tab, "MMMK")
+  tones = Fist(100, 300, 250, 700).send("MMMK")
+  send(tab, tones[..tones.size - 1])
+  tab.press("enter")
+  expect tab.count(css(".flag")) > 0
+  expect tab.has_text(css(".findings"), "best guess and aren't kept. Send the round again.")
+  expect counts(tab) == [] and stored(tab).hand.usual_dot() == 120
+  tab.click("Logbook")
+  expect tab.texts(css("#hand-record dd")) == ["1", "0", "–"]
+  expect stored(tab).hand.tally(:k).wrong == 1
+
+  tab.click("Practice")
+  send(tab, tones)
+  tab.press("enter")
+  expect not tab.has_text(css(".findings"), "best guess")
+  expect tab.texts(css(".speed b")) == ["12 wpm"] and stored(tab).hand.usual_dot() == 100
+  expect tab.texts(css("#rhythms .name")).map(name => name.upper_ascii())
+    == ["KEEPING M TOGETHER", "KEEPING K TOGETHER"]
 }
 
 test "whatever her tries, a rhythm needs three good rounds after the one that last flagged it" {

@@ -1,4 +1,4 @@
-import ./helpers { letters, review_words, spaced, tapped }
+import ./helpers { Fist, letters, review_words, spaced, tapped }
 
 // Each sending is a round of its own.
 fn after_sending(sendings: [(Str, Str)]) -> Hand {
@@ -75,4 +75,26 @@ test "a gap between words doesn't pass for one between letters, nor a group's fo
   expect counts(hand) == [(:word_gap, 2), (:fused(:s, :e), 2), (:fused(:e, :s), 3)]
   hand.record(sending.review(letters("KMURMK"), spaced("KMU RMK", [700])), [])
   expect counts(hand)[0] == (:word_gap, 2)
+}
+
+test "a letter that's left out, or words in the wrong order, list no rhythm and set no speed" {
+  var hand = Hand {}
+  hand.record(sending.review(letters("KRESS"), Fist(100, 300, 50, 300).send("RESS")), [])
+  hand.record(review_words("SUM SEEKS SURE", spaced("SEEKS SUM SURE", [700, 700])), [])
+  expect counts(hand) == [] and hand.usual_dot() == 120 and hand.sendings == 2
+}
+
+test "a try with a wrong letter neither restarts a count nor takes one off, nor uses up its round" {
+  var hand = Hand { rhythms: [Trouble { what: :long_dot(:k), passes_left: 2 }] }
+  var heavy = spaced("KMTK", [])
+  heavy[1].length = 230
+  tries = [heavy, spaced("KMTK", []), spaced("KMMK", [])].map(
+    tones => sending.review(letters("KMMK"), tones)
+  )
+  expect tries[0].faulty_rhythms() == [:long_dot(:k)]
+  expect tries[0].wrong().map(it => it.letter) == [:m]
+  for i, review in tries {
+    hand.record(review, tries[..i])
+    expect counts(hand) == [(:long_dot(:k), [2, 2, 1][i])]
+  }
 }
