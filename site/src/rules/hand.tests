@@ -1,4 +1,4 @@
-import ./helpers { Fist, letters, review_words, spaced, tapped }
+import ./helpers { Fist, HumanDot, letters, review_words, spaced, tapped }
 
 // Each sending is a round of its own.
 fn after_sending(sendings: [(Str, Str)]) -> Hand {
@@ -97,4 +97,42 @@ test "a try with a wrong letter neither restarts a count nor takes one off, nor 
     hand.record(review, tries[..i])
     expect counts(hand) == [(:long_dot(:k), [2, 2, 1][i])]
   }
+}
+
+// A try at KMMK, which may have a long dot, a fused gap, and a letter that's wrong or left out.
+data Try { dot: HumanDot, is_heavy: Bool, is_fused: Bool, slip: Slip? }
+type Slip = wrong_letter | stopping
+
+fn Try.review(self) -> Review {
+  sketch = match @slip {
+    none => "-.- -- -- -.-"
+    some(:wrong_letter) => "-.- -- - -.-"
+    some(:stopping) => "-.- --"
+  }
+
+  var tones = tapped(sketch, dot: @dot)
+  if @is_heavy { tones[1].length = 23 * @dot / 10 }
+  if @is_fused { tones[3].gap = @dot }
+  sending.review(letters("KMMK"), tones)
+}
+
+fn after_rounds(rounds: [List<Try>]) -> Hand {
+  var hand = Hand {}
+  for tries in rounds {
+    reviews = tries.map(it => it.review())
+    for i, review in reviews { hand.record(review, reviews[..i]) }
+  }
+
+  hand
+}
+
+test "her rhythms and speed are as if no try with a slip had been made, but each is counted" (
+  rounds: [List<Try>; 4],
+) {
+  hand = after_rounds(rounds)
+  without = after_rounds(rounds.map(tries => tries.filter(it => it.slip is none)))
+  expect hand.rhythms == without.rhythms and hand.dots == without.dots
+
+  (tries, tally) = (rounds.sum(it => it.size), hand.tally(:k))
+  expect hand.sendings == tries and tally.clean + tally.mistimed + tally.wrong == 2 * tries
 }

@@ -99,6 +99,11 @@ pub fn Progress.record_sending(edit self, review: Review, earlier: [Review]) {
   // However she sends, her listening scores, her letters and her pairs stay as they were.
   claim identical(@ear, old @ear)
 
+  // A try with a wrong or left-out letter never changes her rhythms or her usual speed.
+  claim if review.attempts.any(it => it.verdict == :wrong) {
+    identical(@hand.rhythms, old @hand.rhythms) and identical(@hand.dots, old @hand.dots)
+  }
+
   // Every try at her own letters counts.
   claim if review.attempts.all(it => Int(it.letter) < @ear.scores.size) {
     @hand.sendings == old @hand.sendings + 1
