@@ -31,8 +31,15 @@ pub fn Hand.usual_dot(self) -> Dot {
 
 // `earlier` has her earlier tries at the same round.
 pub fn Hand.record(edit self, review: Review, earlier: [Review]) {
-  // Each flag puts its rhythm into practice, and a rhythm stays while its count lasts.
-  claim every fault in review.faults() { @rhythms.any(it => it.what == fault.rhythm) }
+  // A try with a wrong or left-out letter never changes her rhythms or her usual speed.
+  claim is_whole(review) or (identical(@rhythms, old @rhythms) and identical(@dots, old @dots))
+
+  // Each flag of any other try puts its rhythm into practice, and a rhythm stays while its count
+  // lasts.
+  claim if is_whole(review) {
+    every fault in review.faults() { @rhythms.any(it => it.what == fault.rhythm) }
+  }
+
   claim every trouble in old @rhythms {
     to_go(trouble, review, earlier) == 0 or @rhythms.any(it => it.what == trouble.what)
   }
@@ -50,14 +57,6 @@ pub fn Hand.record(edit self, review: Review, earlier: [Review]) {
 
   @sendings += 1
   if review.is_clean() { @clean_sendings += 1 }
-  if review.has_speed() { @dots.push(review.dot) }
-  if @dots.size > speeds_kept { _ = @dots.remove(0) }
-
-  // Once a round has flagged a rhythm or taken one off its count, no retry lowers that count.
-  counted = earlier.flat_map(it => it.faulty_rhythms() + rhythms_tried(it.attempts))
-  passed = rhythms_tried(review.attempts).filter(rhythm => not counted.has(rhythm))
-  @rhythms = troubles.after(@rhythms, review.faulty_rhythms(), passed)
-
   for attempt in review.attempts {
     edit tally = @tallies.get_or_insert(attempt.letter, Tally {})
     match attempt.verdict {
@@ -66,80 +65,90 @@ pub fn Hand.record(edit self, review: Review, earlier: [Review]) {
       :wrong => tally.wrong += 1
     }
   }
+
+  if review.has_slip() { return }
+  @dots.push(review.dot)
+  if @dots.size > speeds_kept { _ = @dots.remove(0) }
+
+  counted = rhythms_counted(earlier)
+  passed = rhythms_tried(review.attempts).filter(rhythm => not counted.has(rhythm))
+  @rhythms = troubles.after(@rhythms, review.faulty_rhythms(), passed)
+}
+
+// Once a round has flagged a rhythm or taken one off its count, no retry lowers that count.
+fn rhythms_counted(earlier: [Review]) -> List<Rhythm> {
+  claim every rhythm: Rhythm {
+    result.has(rhythm)
+      == (earlier.any(it => was_flagged(rhythm, it)) or earlier.any(it => was_sent(rhythm, it)))
+  }
+
+  var counted = List<Rhythm>()
+  for review in earlier {
+    if not review.has_slip() {
+      counted += review.faulty_rhythms() + rhythms_tried(review.attempts)
+    }
+  }
+
+  counted
 }
 
 // The good rounds that a rhythm still needs, after a try in which it wasn't flagged.
 spec fn to_go(before: Trouble<Rhythm>, review: Review, earlier: [Review]) -> Int {
   rhythm = before.what
-  earns_one = was_sent(rhythm, review.attempts, review.attempts.size)
+  earns_one = was_sent(rhythm, review)
     and not earlier.any(it => was_flagged(rhythm, it))
-    and not earlier.any(it => was_sent(rhythm, it.attempts, it.attempts.size))
+    and not earlier.any(it => was_sent(rhythm, it))
   before.passes_left - (if earns_one { 1 } else { 0 })
 }
 
+// Only a try in which every letter had the right strokes counts for a rhythm, or against one.
+spec fn is_whole(review: Review) -> Bool { review.attempts.all(it => it.verdict != :wrong) }
+
 pub spec fn was_flagged(rhythm: Rhythm, review: Review) -> Bool {
-  review.faults().any(it => it.rhythm == rhythm)
+  is_whole(review) and review.faults().any(it => it.rhythm == rhythm)
 }
 
-// Whether the first `count` attempts have a rhythm's letters side by side in one word, with the
-// right strokes. The gap between words needs those on both sides of every such gap.
-pub spec fn was_sent(rhythm: Rhythm, attempts: [Attempt], count: Int) -> Bool {
+pub spec fn was_sent(rhythm: Rhythm, review: Review) -> Bool {
+  is_whole(review) and is_among(rhythm, review.attempts, review.attempts.size)
+}
+
+// Whether the first `count` attempts have a rhythm's letters side by side in one word, or for the
+// gap between words, the start of a later word.
+spec fn is_among(rhythm: Rhythm, attempts: [Attempt], count: Int) -> Bool {
   any i in 0..count {
     match rhythm {
-      :fused(first, second) => is_made_out(first, attempts, i - 1)
-        and is_made_out(second, attempts, i)
+      :fused(first, second) => is_at(first, attempts, i - 1)
+        and is_at(second, attempts, i)
         and not starts_word(attempts, i)
-      :split(letter) | :long_dot(letter) | :short_dash(letter) => is_made_out(letter, attempts, i)
-      :word_gap => starts_word(attempts, i) and every at in 1..attempts.size {
-        if starts_word(attempts, at) {
-          attempts[at - 1].verdict != :wrong and attempts[at].verdict != :wrong
-        }
-      }
+      :split(letter) | :long_dot(letter) | :short_dash(letter) => is_at(letter, attempts, i)
+      :word_gap => starts_word(attempts, i)
     }
   }
 }
 
-spec fn is_made_out(letter: Letter, attempts: [Attempt], i: Int) -> Bool {
-  0 <= i < attempts.size and attempts[i].letter == letter and attempts[i].verdict != :wrong
+spec fn is_at(letter: Letter, attempts: [Attempt], i: Int) -> Bool {
+  0 <= i < attempts.size and attempts[i].letter == letter
 }
 
 spec fn starts_word(attempts: [Attempt], i: Int) -> Bool {
   0 < i < attempts.size and attempts[i].word != attempts[i - 1].word
 }
 
-// A wrong letter says nothing about her rhythm, for better or worse.
 fn rhythms_tried(attempts: [Attempt]) -> List<Rhythm> {
   claim every rhythm: Rhythm {
-    result.has(rhythm) == was_sent(rhythm, attempts, attempts.size)
+    result.has(rhythm) == is_among(rhythm, attempts, attempts.size)
   }
 
   var tried = List<Rhythm>()
   for i, attempt in attempts {
-    invariant every rhythm: Rhythm {
-      tried.has(rhythm) == (rhythm != :word_gap and was_sent(rhythm, attempts, i))
-    }
+    invariant every rhythm: Rhythm { tried.has(rhythm) == is_among(rhythm, attempts, i) }
 
-    if attempt.verdict == :wrong { continue }
     letter = attempt.letter
     tried.extend([:split(letter), :long_dot(letter), :short_dash(letter)])
-    if i > 0 and attempts[i - 1].verdict != :wrong and attempts[i - 1].word == attempt.word {
-      tried.push(:fused(attempts[i - 1].letter, letter))
-    }
+    if i == 0 { continue }
+    before = attempts[i - 1]
+    tried.push(if before.word == attempt.word { :fused(before.letter, letter) } else { :word_gap })
   }
 
-  if are_word_gaps_judged(attempts) { tried.push(:word_gap) }
   tried
-}
-
-fn are_word_gaps_judged(attempts: [Attempt]) -> Bool {
-  claim result == was_sent(:word_gap, attempts, attempts.size)
-
-  var has_any = false
-  for i in 1..attempts.size {
-    if attempts[i].word == attempts[i - 1].word { continue }
-    if attempts[i - 1].verdict == :wrong or attempts[i].verdict == :wrong { return false }
-    has_any = true
-  }
-
-  has_any
 }

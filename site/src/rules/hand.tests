@@ -59,8 +59,8 @@ test "a short gap between words lists that rhythm alone, and no letter is mistim
   expect hand.tally(:s) == Tally { clean: 3 } and (hand.sendings, hand.clean_sendings) == (1, 0)
 }
 
-test "the gap between words is sent right only when both gaps are judged" {
-  (sent, left) = each(("USE SEEM", 2), ("USE SEEM HURE", 2), ("USE SEEM SUKE", 1))
+test "the gap between words is sent right only by a try that has every letter" {
+  (sent, left) = each(("USE SEEM", 2), ("USE SEEM HURE", 2), ("USE SEEM SUKE", 2), (round, 1))
   var hand = Hand { rhythms: [Trouble { what: :word_gap, passes_left: 2 }] }
   hand.record(review_words(round, spaced(sent, [700, 700])), [])
   expect counts(hand) == [(:word_gap, left)]

@@ -153,7 +153,9 @@ pub fn flag_outlasts_two_rounds(
   rhythm: Rhythm,
   rounds: [List<Review>; 3],
 ) -> Bool {
-  require rounds[0].any(review => review.faults().any(it => it.rhythm == rhythm))
+  require rounds[0].any(
+    review => not review.has_slip() and review.faults().any(it => it.rhythm == rhythm)
+  )
   require rounds[0].all(review => review.attempts.all(it => learned.ear.knows(it.letter)))
   claim result
 
@@ -163,7 +165,7 @@ pub fn flag_outlasts_two_rounds(
       invariant if done == 0 {
         not tries[..tried].any(it => was_flagged(rhythm, it))
           or needs_at_least(learned.hand, rhythm, 3)
-      } else if tries[..tried].any(it => was_sent(rhythm, it.attempts, it.attempts.size)) {
+      } else if tries[..tried].any(it => was_sent(rhythm, it)) {
         needs_at_least(learned.hand, rhythm, 3 - done)
       } else {
         needs_at_least(learned.hand, rhythm, 4 - done)

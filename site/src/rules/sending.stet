@@ -79,6 +79,10 @@ pub fn Review.wrong(self) -> List<Attempt> {
   @attempts.filter(attempt => attempt.verdict == :wrong)
 }
 
+// With a letter that's wrong or left out, her tones can't always say which were meant for what. The
+// flags and the speed are then a best guess.
+pub fn Review.has_slip(self) -> Bool { @attempts.any(attempt => attempt.verdict == :wrong) }
+
 // If no letter could be made out, the dot is only a guess.
 pub fn Review.has_speed(self) -> Bool { @attempts.any(attempt => attempt.verdict != :wrong) }
 

@@ -76,7 +76,7 @@ test "a wrong letter is named, and isn't flagged as timing" {
   wait(1100ms)
   spoken = if group[3..] == "K" { "dah-di-dah" } else { "dah-dah" }
   expect findings(tab) == ["{group[3..]} came out as H. It goes {spoken}."]
-  expect tab.count(css(".flag")) == 0
+  expect tab.count(css(".flag")) == 0 and not tab.has_text(css(".findings"), "best guess")
 }
 
 test "tapping that never stops is reviewed after forty tones" {
