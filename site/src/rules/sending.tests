@@ -1,5 +1,7 @@
 import random
-import ./helpers { Fist, HumanDot, letters, sketch_of, steady_fist, tapped, wobbled }
+import ./helpers {
+  Fist, HumanDot, letters, review_words, sketch_of, spaced, steady_fist, tapped, wobbled,
+}
 
 fn reviewed(meant: Str, sketch: Str) -> Review { review(letters(meant), tapped(sketch)) }
 
@@ -231,4 +233,32 @@ test "a steady hand that's sending the round is read right after every tone" (se
 
 test "the start of a letter isn't read as later letters at another speed" {
   expect review(letters("5TTT5"), Fist(100, 400, 175, 500).tap("...")).read_as() == "S"
+}
+
+// Each letter that has tones, or a dash for one that she left out.
+fn begun(sent: Review) -> Text {
+  sent.attempts.map(it => if it.tones.is_empty() { "-" } else { "{it.letter.symbol}" }).join("")
+}
+
+test "stopping after a mistimed letter flags that letter, and none that she never began" {
+  var mk = spaced("MK", []), me_u = spaced("ME U", [700]), k = spaced("K", [])
+  mk[3].length = 230
+  me_u[4].length = 230
+  k[2].gap = 250
+  (sent, fault, reached) = each(
+    (review(letters("MKMM"), mk), Fault { rhythm: :long_dot(:k), at: 3, ms: 230 }, "MK--"),
+    (
+      review_words("ME USE MUSE", me_u),
+      Fault { rhythm: :long_dot(:u), at: 4, ms: 230 },
+      "MEU------",
+    ),
+    (review(letters("KMMK"), k), Fault { rhythm: :split(:k), at: 2, ms: 250 }, "K---"),
+  )
+  expect sent.faults() == [fault] and begun(sent) == reached and sent.dot == 100
+  expect sent.wrong().all(it => it.tones.is_empty())
+}
+
+test "the start of a last word isn't read as its end, with the word before it skipped" {
+  sent = review_words("SUMS SEEK SEEKS", spaced("SUMS SEEK S", [800, 700]))
+  expect sent.read_as() == "SUMS SEEK S" and sent.faults().is_empty()
 }
