@@ -6,6 +6,7 @@ import ./own_words { OwnWords }
 import ./progress { Progress }
 import ./sending { Review }
 import ./timing { Tone }
+import ./words
 
 pub fn letters(text: Str) -> List<Letter> {
   text.bytes.map(byte => morse.letter_typed(Char(byte)) else panic("not a letter"))
@@ -59,6 +60,21 @@ pub fn spaced(text: Str, word_gaps: [Int], letter_gap: Int = 300) -> List<Tone> 
 }
 
 pub fn round_of(text: Str) -> Drill { Drill { mode: :words, groups: groups(text), focus: :mixed } }
+
+// A group or three words. Those from few letters are the most alike.
+pub fn any_round(edit rng: Rng) -> Drill {
+  if rng.chance(0.5) {
+    known = [2, 6, 16, 36][rng.below(4)]
+    group = List.filled_by(rng.between(4, 6), _ => Letter.all[rng.below(known)])
+    return Drill { mode: :groups, groups: [group], focus: :mixed }
+  }
+
+  known = [6, 13, 26][rng.below(3)]
+  usable = words.all.filter(word => word.all(letter => Int(letter) < known))
+  round_of(rng.sample(usable, 3).map(word => morse.spell(word)).join(" "))
+}
+
+pub fn text_of(drill: Drill) -> Text { drill.groups.map(group => morse.spell(group)).join(" ") }
 
 pub fn review_words(text: Str, tones: [Tone]) -> Review { round_of(text).review(tones) }
 

@@ -1,6 +1,7 @@
 import random
 import ./helpers {
-  Fist, HumanDot, letters, review_words, sketch_of, spaced, steady_fist, tapped, wobbled,
+  Fist, HumanDot, any_round, letters, review_words, sketch_of, spaced, steady_fist, tapped, text_of,
+  wobbled,
 }
 
 fn reviewed(meant: Str, sketch: Str) -> Review { review(letters(meant), tapped(sketch)) }
@@ -261,4 +262,61 @@ test "stopping after a mistimed letter flags that letter, and none that she neve
 test "the start of a last word isn't read as its end, with the word before it skipped" {
   sent = review_words("SUMS SEEK SEEKS", spaced("SUMS SEEK S", [800, 700]))
   expect sent.read_as() == "SUMS SEEK S" and sent.faults().is_empty()
+}
+
+// Whether each tone went to the letter that it was sent for, if she skipped none.
+fn is_in_order(sent: Review) -> Bool {
+  var left: Int = sent.tones.size
+  for attempt in sent.attempts {
+    if attempt.tones.size != min(attempt.letter.code.size, left) { return false }
+    left -= attempt.tones.size
+  }
+
+  true
+}
+
+test "wherever a steady hand stops, it has skipped nothing" (seed: u32) {
+  var rng = random.new(seed)
+  drill = any_round(edit rng)
+  var tones = steady_fist(edit rng).send(text_of(drill))
+  for at in drill.breaks() {
+    tones[morse.count_marks(drill.letters()[..at])].gap += rng.below(500)
+  }
+
+  sent = drill.review(tones[..rng.between(1, tones.size)])
+  expect is_in_order(sent) and sent.faults().is_empty()
+}
+
+test "a fault before she stops is flagged as itself, whatever letters were still to come" (
+  seed: u32,
+  dot: HumanDot,
+) {
+  var rng = random.new(seed)
+  var drill = any_round(edit rng)
+
+  // Her dot can't be measured from one mistimed letter, so a good K comes first.
+  drill.groups[0][0] = :k
+  count = rng.between(2, drill.letters().size - 1)
+  end = morse.count_marks(drill.letters()[..count])
+  var tones = Fist(dot, 3 * dot, dot, 3 * dot).send(text_of(drill))
+  tones.truncate(end)
+
+  at = rng.between(3, end - 1)
+  in_gap = tones[at].gap == dot and rng.chance(0.5)
+  too_long = rng.between(2 * dot, 5 * dot / 2)
+  if in_gap {
+    tones[at].gap = too_long
+  } else {
+    tones[at].length = if tones[at].length == dot { too_long } else { 17 * dot / 10 }
+  }
+
+  sent = drill.review(tones)
+  expect is_in_order(sent) and sent.dot == dot
+  expect sent.faults().map(it => (it.at, it.rhythm.is_in_gap())) == [(at, in_gap)]
+}
+
+test "a slip before she stops doesn't move her later tones on to letters that she never began" {
+  var tones = tapped("- -.-")
+  tones[2].length = each(100, 230)
+  expect begun(review(letters("MKMMK"), tones)) == "MK---"
 }
