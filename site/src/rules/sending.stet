@@ -1,5 +1,6 @@
 // Compares what the learner tapped with the letters that she meant, and finds the timing faults.
 import json { Json }
+import ./explanation { Explanation, accounts_for }
 import ./judgment {
   are_judged, has_right_strokes, is_bad_mark, is_fusion, is_judged, is_mistimed, is_run_together,
   is_split,
@@ -124,22 +125,36 @@ pub fn review(meant: [Letter], tones: [Tone], breaks: [Int] = []) -> Review {
     result.faults().is_empty() and result.attempts.all(it => it.tones.size == it.letter.code.size)
   }
 
-  dot = measure_dot(meant, tones, breaks)
-  attempts = match_up(meant, tones, breaks, dot).attempts
-  proof flags_are_mistimed(attempts, dot)
-  Review { tones, dot, attempts, short_gaps: spacing.short_gaps(attempts, dot) }
+  review_as(explanation.likeliest(meant, tones, breaks), meant, tones, breaks)
+}
+
+pub fn review_as(way: Explanation, meant: [Letter], tones: [Tone], breaks: [Int]) -> Review {
+  proved require accounts_for(way, meant, tones)
+  claim every fault: Fault {
+    (result.faults().has(fault) and fault.rhythm == :word_gap)
+      == is_run_together(fault, result.attempts, result.dot)
+  }
+
+  attempts = judge_all(way, meant, tones, breaks)
+  proof flags_are_mistimed(attempts, way.dot)
+  Review { tones, dot: way.dot, attempts, short_gaps: spacing.short_gaps(attempts, way.dot) }
 }
 
 fn word_at(index: Int, breaks: [Int]) -> Int { breaks.count(at => at <= index) }
 
-// This also works partway through a round.
-fn measure_dot(meant: [Letter], tones: [Tone], breaks: [Int]) -> Dot {
-  require not meant.is_empty()
-
+// Her dot, if each tone is the stroke that belongs in its place.
+pub fn implied_dot(meant: [Letter], tones: [Tone], breaks: [Int]) -> Dot {
   placed = in_place(meant, tones)
   words = List.filled_by(placed.size, i => word_at(i, breaks))
-  implied = reading.own_dot(placed, words) else 1  // With no tones, any dot will do.
-  if reading.runs(tones, implied) == placed { return implied }
+  reading.own_dot(placed, words) else 1  // With no tones, any dot will do.
+}
+
+// This also works partway through a round.
+pub fn measure_dot(meant: [Letter], tones: [Tone], breaks: [Int]) -> Dot {
+  require not meant.is_empty()
+
+  implied = implied_dot(meant, tones, breaks)
+  if reading.runs(tones, implied) == in_place(meant, tones) { return implied }
 
   // A rough dot is enough to tell which tones belong to which letter. It's then known what each
   // tone was meant to be, which gives a better measure.
@@ -184,31 +199,45 @@ data Match { cost: Int, attempts: List<Attempt> }
 
 fn match_up(meant: [Letter], tones: [Tone], breaks: [Int], dot: Dot) -> Match {
   proved require not meant.is_empty()
-  claim is_shared_out(result.attempts, meant, tones, dot)
-  claim every i, attempt in result.attempts { attempt.word == word_at(i, breaks) }
 
   sharing = share_out(meant, tones, breaks, dot)
+  attempts = judge_all(Explanation { dot, counts: sharing.counts }, meant, tones, breaks)
+  Match { cost: sharing.cost, attempts }
+}
+
+fn judge_all(way: Explanation, meant: [Letter], tones: [Tone], breaks: [Int]) -> List<Attempt> {
+  proved require accounts_for(way, meant, tones)
+  claim is_shared_out(result, meant, tones, way.dot)
+  claim every i, attempt in result { attempt.word == word_at(i, breaks) }
+
   var attempts = List<Attempt>(), from = 0
   for done, letter in meant {
-    invariant from == sharing.counts[..done].sum()
-    invariant is_shared_out(attempts, meant[..done], tones[..from], dot)
+    invariant from == way.counts[..done].sum()
+    invariant is_shared_out(attempts, meant[..done], tones[..from], way.dot)
 
-    to = from + sharing.counts[done]
-    attempt = judge(letter, word_at(done, breaks), tones[from..to], attempts, dot)
+    to = from + way.counts[done]
+    attempt = judge(letter, word_at(done, breaks), tones[from..to], attempts, way.dot)
     attempts.push(attempt)
     from = to
   }
 
-  Match { cost: sharing.cost, attempts }
+  attempts
 }
 
 // `counts` has how many tones each letter gets.
-data Sharing { cost: Int, crowding: F64, counts: List<Size> }
+pub data Sharing { cost: Int, crowding: F64, counts: List<Size> }
 
 // Shares the tones out among the letters, in the way that needs the fewest mistakes to explain. So
 // a dropped or extra stroke spoils only its own letter. This runs after every tone, so it only adds
-// up costs, and leaves the flags to `judge`.
-fn share_out(meant: [Letter], tones: [Tone], breaks: [Int], dot: Dot) -> Sharing {
+// up costs, and leaves the flags to `judge`. If stopping is free, the letters after her last tone
+// cost less than any that she skipped.
+pub fn share_out(
+  meant: [Letter],
+  tones: [Tone],
+  breaks: [Int],
+  dot: Dot,
+  is_stop_free: Bool = false,
+) -> Sharing {
   proved require not meant.is_empty()
   claim result.counts.size == meant.size and result.counts.sum() == tones.size
 
@@ -227,6 +256,7 @@ fn share_out(meant: [Letter], tones: [Tone], breaks: [Int], dot: Dot) -> Sharing
         cost = best[from].cost
           + fault_cost * (joins + splits)
           + cost_of_strokes(letter, tones, from, to, dot)
+          - (if is_stop_free and from == tones.size { left_out_cost } else { 0 })
 
         // Tones that are still in doubt go to a group's later letters, but to the earlier words.
         wins_tie = breaks.is_empty() or best[from].crowding < best[start].crowding

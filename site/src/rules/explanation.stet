@@ -1,0 +1,87 @@
+// Chooses among the ways to explain a try. The closest match to the whole round isn't always the
+// likeliest, since she may have stopped early.
+import ./morse { Letter }
+import ./reading { Dot }
+import ./sending { Fault, Review }
+import ./timing { Tone }
+
+// `counts` has how many tones each letter gets.
+pub data Explanation { dot: Dot, counts: List<Size> }
+
+pub spec fn accounts_for(way: Explanation, meant: [Letter], tones: [Tone]) -> Bool {
+  way.counts.size == meant.size and way.counts.sum() == tones.size
+}
+
+pub fn likeliest(meant: [Letter], tones: [Tone], breaks: [Int]) -> Explanation {
+  proved require not meant.is_empty()
+  claim accounts_for(result, meant, tones)
+
+  // The first of these wins a tie, so stopping goes before skipping.
+  var ways = List<Explanation>()
+  may_have_stopped = tones.size < morse.count_marks(meant)
+  if may_have_stopped {
+    stopped = in_order(meant, tones, breaks)
+
+    // This is the usual case while she's sending, and it saves the search.
+    so_far = sending.review_as(stopped, meant, tones, breaks)
+    if count_mistakes(so_far, is_uneven: false) == 0 { return stopped }
+    ways.push(stopped)
+  }
+
+  dot = sending.measure_dot(meant, tones, breaks)
+  if may_have_stopped {
+    counts = sending.share_out(meant, tones, breaks, dot, is_stop_free: true).counts
+    ways.push(Explanation { dot, counts })
+  }
+
+  ways.push(Explanation { dot, counts: sending.share_out(meant, tones, breaks, dot).counts })
+
+  is_uneven = reading.is_uneven(tones, dot)
+  ways.min_by(way => {
+    sent = sending.review_as(way, meant, tones, breaks)
+    (count_mistakes(sent, is_uneven: is_uneven), is_unfinished(sent))
+  }) else panic("there's always a closest match")
+}
+
+// Takes each tone for the stroke that belongs in its place.
+fn in_order(order: [Letter], tones: [Tone], breaks: [Int]) -> Explanation {
+  proved require not order.is_empty()
+  claim accounts_for(result, order, tones)
+
+  var counts = List<Size>(), left = tones.size
+  for done, letter in order[..order.size - 1] {
+    invariant counts.size == done and counts.sum() + left == tones.size
+
+    count = min(letter.code.size, left)
+    counts.push(count)
+    left -= count
+  }
+
+  Explanation { dot: sending.implied_dot(order, tones, breaks), counts: counts + [left] }
+}
+
+// Neither stopping nor skipping counts, so skipping wins only if it saves a flag or a wrong letter.
+// A near miss is no better as the stroke of a later letter, so it doesn't count either. But if her
+// timing is even, only a badly measured dot can make one.
+fn count_mistakes(sent: Review, is_uneven: Bool) -> Int {
+  flags = sent.faults().count(fault => not (is_uneven and is_near_miss(fault, sent.dot)))
+  wrong = sent.wrong().count(attempt => not attempt.tones.is_empty())
+  flags + wrong - (if ends_mid_letter(sent) { 1 } else { 0 })
+}
+
+// Whether a length is nearer to two dots than to one or three. That says nothing of a fused gap,
+// which may be just like the others inside her letters.
+fn is_near_miss(fault: Fault, dot: Dot) -> Bool {
+  fault.rhythm is :split(_) | :long_dot(_) | :short_dash(_) and 3 * dot <= 2 * fault.ms <= 5 * dot
+}
+
+fn is_unfinished(sent: Review) -> Bool {
+  ends_mid_letter(sent) or sent.attempts.any(attempt => attempt.tones.is_empty())
+}
+
+// Whether her last tones are the start of their letter, but not all of it.
+fn ends_mid_letter(sent: Review) -> Bool {
+  last = sent.attempts.last_where(attempt => not attempt.tones.is_empty()) else return false
+  [run] = reading.runs(last.tones, sent.dot) else return false
+  last.verdict == :wrong and last.letter.marks().starts_with(run.marks)
+}
