@@ -320,3 +320,15 @@ test "a slip before she stops doesn't move her later tones on to letters that sh
   tones[2].length = each(100, 230)
   expect begun(review(letters("MKMMK"), tones)) == "MK---"
 }
+
+test "two letters in the wrong order are wrong, and aren't flagged" {
+  (meant, sent, wrong) = each(("MSRES", "MSERS", "RE"), ("NFTKEN", "FNTKEN", "NF"))
+  found = review(letters(meant), spaced(sent, []))
+  expect found.faults().is_empty() and found.wrong().map(it => it.letter) == letters(wrong)
+  expect found.read_as() == sent and found.dot == 100
+}
+
+test "the same two letters in order, with a short gap, are still fused" {
+  sent = reviewed("MSRES", "-- ... .-.. ...")
+  expect sent.faults() == [Fault { rhythm: :fused(:r, :e), at: 8, ms: 100 }] and not sent.has_slip()
+}
