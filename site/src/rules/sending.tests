@@ -332,3 +332,45 @@ test "the same two letters in order, with a short gap, are still fused" {
   sent = reviewed("MSRES", "-- ... .-.. ...")
   expect sent.faults() == [Fault { rhythm: :fused(:r, :e), at: 8, ms: 100 }] and not sent.has_slip()
 }
+
+// With as many strokes each, or the same strokes either way, a swap is just like a timing fault.
+fn is_plain_swap(first: Letter, second: Letter) -> Bool {
+  first.code.size != second.code.size and "{first.code}{second.code}" != "{second.code}{first.code}"
+}
+
+test "a steady hand's swap of any two neighbors makes just those two wrong, with no flag" (
+  seed: u32,
+) {
+  var rng = random.new(seed)
+  (drill, fist) = (any_round(edit rng), steady_fist(edit rng))
+  meant = drill.letters()
+  for at in 1..meant.size {
+    if not is_plain_swap(meant[at - 1], meant[at]) { continue }
+    var text = morse.spell(meant[..at - 1] + [meant[at], meant[at - 1]] + meant[at + 1..])
+    for start in reverse drill.breaks() { text = "{text[..start]} {text[start..]}" }
+
+    sent = drill.review(fist.send(text))
+    expect sent.faults().is_empty()
+    expect every i, attempt in sent.attempts { (attempt.verdict == :wrong) == (at - 1 <= i <= at) }
+  }
+}
+
+test "that goes for every two letters, at either end of a round and of a steady hand's range" {
+  first = Letter.all[each(0..36)]
+  for second in Letter.all.filter(it => is_plain_swap(first, it)) {
+    for fist in [Fist(100, 300, 100, 300), Fist(40, 160, 20, 200), Fist(300, 900, 525, 900)] {
+      for (before, after) in [("", "EE"), ("MM", "")] {
+        (a, b) = (first.symbol, second.symbol)
+        sent = review(letters("{before}{a}{b}{after}"), fist.send("{before}{b}{a}{after}"))
+        expect sent.faults().is_empty() and sent.wrong().map(it => it.letter) == [first, second]
+      }
+    }
+  }
+}
+
+test "a timing fault elsewhere doesn't hide a swap" {
+  var tones = spaced("FNTKEN", [])
+  tones[8].length = each(230, 300)
+  sent = review(letters("NFTKEN"), tones)
+  expect sent.faulty_rhythms() == [:long_dot(:k)] and sent.wrong().map(it => it.letter) == [:n, :f]
+}
