@@ -1,12 +1,12 @@
 // Chooses among the ways to explain a try. The closest match to the whole round isn't always the
-// likeliest, since she may have stopped early.
+// likeliest, since she may have stopped early, or sent two letters in the wrong order.
 import ./morse { Letter }
 import ./reading { Dot }
 import ./sending { Fault, Review }
 import ./timing { Tone }
 
 // `counts` has how many tones each letter gets.
-pub data Explanation { dot: Dot, counts: List<Size> }
+pub data Explanation { dot: Dot, counts: List<Size>, has_swap: Bool = false }
 
 pub spec fn accounts_for(way: Explanation, meant: [Letter], tones: [Tone]) -> Bool {
   way.counts.size == meant.size and way.counts.sum() == tones.size
@@ -34,12 +34,16 @@ pub fn likeliest(meant: [Letter], tones: [Tone], breaks: [Int]) -> Explanation {
     ways.push(Explanation { dot, counts })
   }
 
+  ways += swaps(meant, tones, breaks)
   ways.push(Explanation { dot, counts: sending.share_out(meant, tones, breaks, dot).counts })
 
   is_uneven = reading.is_uneven(tones, dot)
   ways.min_by(way => {
     sent = sending.review_as(way, meant, tones, breaks)
-    (count_mistakes(sent, is_uneven: is_uneven), is_unfinished(sent))
+
+    // A swap makes two letters wrong, but it's one mistake.
+    mistakes = count_mistakes(sent, is_uneven: is_uneven) - (if way.has_swap { 1 } else { 0 })
+    (mistakes, is_unfinished(sent))
   }) else panic("there's always a closest match")
 }
 
@@ -58,6 +62,28 @@ fn in_order(order: [Letter], tones: [Tone], breaks: [Int]) -> Explanation {
   }
 
   Explanation { dot: sending.implied_dot(order, tones, breaks), counts: counts + [left] }
+}
+
+// Finds two neighbors that she sent in each other's places, and well timed. If they have as many
+// strokes each, or the same strokes either way, a timing fault would look no different.
+fn swaps(meant: [Letter], tones: [Tone], breaks: [Int]) -> List<Explanation> {
+  claim every way in result { accounts_for(way, meant, tones) }
+
+  var ways = List<Explanation>()
+  for at in 1..meant.size {
+    (first, second) = (meant[at - 1].marks(), meant[at].marks())
+    (from, to) = (morse.count_marks(meant[..at - 1]), morse.count_marks(meant[..=at]))
+    if to > tones.size or first.size == second.size or first + second == second + first { continue }
+
+    var order: List<Letter> = copy meant
+    order.swap(at - 1, at)
+    way = in_order(order, tones, breaks)
+    if reading.runs(tones[from..to], way.dot).map(run => run.marks) == [second, first] {
+      ways.push(Explanation { ..way, has_swap: true })
+    }
+  }
+
+  ways
 }
 
 // Neither stopping nor skipping counts, so skipping wins only if it saves a flag or a wrong letter.
