@@ -3,6 +3,7 @@
 import ./morse { Letter }
 import ./reading { Dot }
 import ./sending { Fault, Review }
+import ./spacing
 import ./timing { Tone }
 
 // `counts` has how many tones each letter gets.
@@ -86,13 +87,25 @@ fn swaps(meant: [Letter], tones: [Tone], breaks: [Int]) -> List<Explanation> {
   ways
 }
 
-// Neither stopping nor skipping counts, so skipping wins only if it saves a flag or a wrong letter.
+// Neither stopping nor skipping counts, so skipping wins only if it saves some other mistake.
 // A near miss is no better as the stroke of a later letter, so it doesn't count either. But if her
 // timing is even, only a badly measured dot can make one.
 fn count_mistakes(sent: Review, is_uneven: Bool) -> Int {
   flags = sent.faults().count(fault => not (is_uneven and is_near_miss(fault, sent.dot)))
   wrong = sent.wrong().count(attempt => not attempt.tones.is_empty())
-  flags + wrong - (if ends_mid_letter(sent) { 1 } else { 0 })
+  flags + wrong + count_rushed_words(sent) - (if ends_mid_letter(sent) { 1 } else { 0 })
+}
+
+// A short gap between words gets no flag beside a missing letter, but it's still a mistake.
+fn count_rushed_words(sent: Review) -> Int {
+  starts = spacing.word_starts(sent)
+  var count = 0
+  for at in 1..sent.tones.size {
+    if not starts.has(at) or sent.short_gaps.any(fault => fault.at == at) { continue }
+    if spacing.is_short(sent.tones[at].gap, none, sent.dot) { count += 1 }
+  }
+
+  count
 }
 
 // Whether a length is nearer to two dots than to one or three. That says nothing of a fused gap,

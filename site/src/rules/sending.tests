@@ -321,6 +321,11 @@ test "a slip before she stops doesn't move her later tones on to letters that sh
   expect begun(review(letters("MKMMK"), tones)) == "MK---"
 }
 
+test "she isn't taken to have skipped on to a later word without pausing for it" {
+  sent = review_words("SEEM SURE US", tapped("... .."))
+  expect sent.faulty_rhythms() == [:fused(:e, :e)] and begun(sent) == "SEE-------"
+}
+
 test "two letters in the wrong order are wrong, and aren't flagged" {
   (meant, sent, wrong) = each(("MSRES", "MSERS", "RE"), ("NFTKEN", "FNTKEN", "NF"))
   found = review(letters(meant), spaced(sent, []))
