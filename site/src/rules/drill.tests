@@ -204,6 +204,24 @@ test "a missed word and a rhythm come first, and hers have half of the rounds wi
   expect own.words().list().all(it => it == due or it == missed or times_played(drawn, it) == 0)
 }
 
+// She has 36 letters, has missed PLANT, and has short dots in this letter to work on.
+fn with_heavy_dots(letter: Str) -> Progress {
+  var learned = word_learner(36), tones = tapped(sketch_of(letters("R{letter}R")))
+  miss(edit learned, "PLANT")
+  tones[4].length = 230
+  learned.record_sending(sending.review(letters("R{letter}R"), tones), [])
+  expect learned.hand.rhythms.map(it => it.what) == [:long_dot(letters(letter)[0])]
+  learned
+}
+
+test "a missed word and a rhythm don't crowd out her own entries" {
+  (letter, least) = each(("K", 150), ("5", 200))
+  drawn = rounds(with_heavy_dots(letter), own: "ANNA LEEDS W1AW", count: 300)
+  expect drawn.all(round => round.has("PLANT") and round.any(word => is_signed(word)))
+  expect ["ANNA", "LEEDS", "W1AW"].all(entry => times_played(drawn, entry) >= 25)
+  expect drawn.count(round => round.any(word => word.contains(letter))) >= least
+}
+
 test "a word of hers can be the one with a rhythm" {
   var learned = word_learner(12)
   fuse(edit learned, "NN")
