@@ -255,3 +255,37 @@ test "whatever her list and her troubles, a round is whole and has its rhythm" (
     expect drill.groups.any(word => words.has_core(word, rhythm.letters()))
   }
 }
+
+test "whatever her troubles, each entry has its share, and a rhythm gives way only to a call sign" (
+  seed: u32,
+) {
+  var rng = random.new(seed)
+  count = [rng.between(6, 26), rng.between(27, 36), 36][rng.below(3)]
+  var learned = word_learner(count), own = OwnWords()
+  for _ in 0..rng.below(4) {
+    miss(edit learned, morse.spell(any_letters(min(count, 26), edit rng)))
+  }
+
+  for _ in 0..rng.below(4) {
+    fuse(edit learned, morse.spell(any_letters(count, edit rng)[..2]))
+  }
+
+  own.add(any_letters(min(count, 26), edit rng))
+  own.add(words.call_sign(Letter.all, [], edit rng))
+
+  drawn = List.filled_by(200, _ => next(learned, own, edit rng))
+  ready = own.entries.filter(entry => learned.ear.knows_all(entry))
+  for entry in ready {
+    expect drawn.count(it => it.groups.has(entry)) >= 40 / ready.size
+  }
+
+  // Without her list, every round has a rhythm if any can.
+  can_have_rhythm = next(learned, OwnWords(), edit rng).focus != :mixed
+  for drill in drawn {
+    if drill.focus is :rhythm(rhythm) {
+      expect drill.groups.any(word => words.has_core(word, rhythm.letters()))
+    } else if can_have_rhythm {
+      expect drill.groups.has(own.entries[1])
+    }
+  }
+}
