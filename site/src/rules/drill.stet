@@ -51,7 +51,11 @@ pub fn next(progress: Progress, own: OwnWords, edit rng: Rng) -> Drill {
     is_word_round(result.groups, progress.ear.scores.size)
   }
 
-  if progress.next_mode() == :words { return word_round(progress, own, edit rng) }
+  if progress.next_mode() == :words {
+    turn = draw_turn(own, progress.ear, edit rng)
+    return word_round(progress, own, turn, edit rng)
+  }
+
   focus = choose_focus(progress, edit rng)
   sizes = group_sizes(progress.ear.scores.size)
   focused = rng.below(sizes.size)
@@ -133,9 +137,17 @@ spec fn is_word(word: [Letter]) -> Bool {
   2 <= word.size <= 5 and word.all(it => not it.is_digit())
 }
 
-// There's room for a missed word, a word with a rhythm and a call sign, all in one round. One of
-// her own entries may have a place that those leave.
-fn word_round(progress: Progress, own: OwnWords, edit rng: Rng) -> Drill {
+// About half the word rounds give a turn to one of her entries.
+fn draw_turn(own: OwnWords, heard: Ear, edit rng: Rng) -> Group? {
+  claim if result is some(entry) { own.entries.has(entry) and heard.knows_all(entry) }
+
+  entry = try rng.choice(own.entries.filter(it => heard.knows_all(it)))
+  if rng.chance(0.5) { entry } else { none }
+}
+
+// A missed word and the entry whose turn it is come first, and a rhythm goes wherever it can.
+fn word_round(progress: Progress, own: OwnWords, turn: Group?, edit rng: Rng) -> Drill {
+  proved require if turn is some(entry) { own.entries.has(entry) and progress.ear.knows_all(entry) }
   claim result.mode == :words and is_word_round(result.groups, progress.ear.scores.size)
   claim every word in result.groups { progress.ear.knows_all(word) }
 
@@ -145,6 +157,14 @@ fn word_round(progress: Progress, own: OwnWords, edit rng: Rng) -> Drill {
     latest.any(it => result.groups.has(it.what))
   }
 
+  // No missed word or rhythm takes her entry's turn away.
+  claim if turn is some(entry) { result.groups.has(entry) }
+
+  // A round is never said to be for a rhythm that it hasn't got.
+  claim if result.focus is :rhythm(rhythm) {
+    result.groups.any(word => words.has_core(word, rhythm.letters()))
+  }
+
   heard = progress.ear
   hers = own.entries.filter(entry => heard.knows_all(entry))
 
@@ -152,18 +172,30 @@ fn word_round(progress: Progress, own: OwnWords, edit rng: Rng) -> Drill {
   // rounds.
   fillers = usable_words(heard).filter(word => not hers.has(word))
   usable = fillers + hers.filter_map(entry => Word.of(entry))
-  rhythm = rhythm_for_words(progress, usable, edit rng)
-  core = rhythm?.letters() else []
   missed = troubles.pressing(progress.words.missed).map(it => it.what)
   to_repeat = rng.choice(missed.filter(word => heard.knows_all(word)))
-  with_core = rng.choice(usable.filter(word => rhythm is not none and words.has_core(word, core)))
-  sign_core = if with_core is none { core } else { List<Letter>() }
+  prove if latest.any(it => heard.knows_all(it.what)) {
+    to_repeat is some(word) and latest.any(it => it.what == word)
+  }
 
-  var picks = Picks(to_repeat, with_core, call_sign_for(heard, sign_core, edit rng))
-  picks.offer_turn(hers, sign_core, edit rng)
+  her_word = if turn is some(entry) { Word.of(copy entry) } else { none }
+  her_sign = if her_word is none { turn } else { none }
+  proof if her_sign is some(sign) { call_sign_needs_digit(sign, heard) }
+
+  var picks = Picks(to_repeat, her_word, (copy her_sign) else call_sign_for(heard, [], edit rng))
+  rhythms = rhythms_for_words(progress, edit rng)
+  rhythm = picks.fit_one(rhythms, usable, heard, her_sign is not none, edit rng)
   picks.fill_up(fillers, edit rng)
   groups = shuffled(picks.plain, picks.sign, heard, edit rng)
+  prove if to_repeat is some(word) { groups.has(word) }
   Drill { mode: :words, groups, focus: rhythm.map(it => Focus.rhythm(it)) else :mixed }
+}
+
+proof fn call_sign_needs_digit(sign: [Letter], heard: Ear) {
+  require is_call_sign(sign), heard.knows_all(sign)
+  claim heard.scores.size > 26
+
+  prove sign[1].is_digit() or sign[2].is_digit()
 }
 
 // What has a place in a word round so far.
@@ -186,23 +218,46 @@ fn Picks.needs_word(self) -> Bool {
   @plain.size < (if @sign is none { 3 } else { 2 })
 }
 
-// Half the time, takes one of her entries that fits. A word needs a free place, and a call sign
-// needs the rhythm that the made-up one has.
-fn Picks.offer_turn(edit self, hers: [Group], sign_core: [Letter], edit rng: Rng) {
-  proved require every entry in hers { is_word(entry) or is_call_sign(entry) }
+fn Picks.has_core(self, core: [Letter]) -> Bool {
+  @plain.any(word => words.has_core(word, core))
+    or (@sign is some(sign) and words.has_core(sign, core))
+}
+
+// Takes the first rhythm that there's room for, in a word or else in a made-up call sign.
+fn Picks.fit_one(
+  edit self,
+  rhythms: [Rhythm],
+  usable: [Word],
+  heard: Ear,
+  is_sign_hers: Bool,
+  edit rng: Rng,
+) -> Rhythm? {
+  proved require every rhythm in rhythms { heard.knows_all(rhythm.letters()) }
+  proved require (@sign is not none) == (heard.scores.size > 26)
+  claim if result is some(rhythm) { @has_core(rhythm.letters()) }
   claim every word in old @plain { @plain.has(word) }
-  claim every word in @plain { (old @plain).has(word) or hers.has(word) }
+  claim every word in @plain { (old @plain).has(word) or usable.has(word) }
   claim (@sign is none) == (old @sign is none)
-  claim if @sign is some(sign) { @sign == old @sign or hers.has(sign) }
+  claim @sign == old @sign or (not is_sign_hers and @sign is some(sign) and heard.knows_all(sign))
 
-  fitting = hers.filter(entry => match Word.of(copy entry) {
-    some(word) => @needs_word() and not @plain.has(word)
-    none => @sign is not none and words.has_core(entry, sign_core)
-  })
+  for rhythm in rhythms {
+    invariant identical(self, old self)
 
-  entry = rng.choice(fitting) else return
-  if rng.chance(0.5) { return }
-  if Word.of(entry) is some(word) { @plain.push(word) } else { @sign = entry }
+    core = rhythm.letters()
+    if @needs_word() and rng.choice(usable.filter(it => words.has_core(it, core))) is some(word) {
+      if not @plain.has(word) { @plain.push(word) }
+      return rhythm
+    }
+
+    if @has_core(core) { return rhythm }
+    if is_sign_hers { continue }
+    if call_sign_for(heard, core, edit rng) is some(sign) and words.has_core(sign, core) {
+      @sign = sign
+      return rhythm
+    }
+  }
+
+  none
 }
 
 fn Picks.fill_up(edit self, fillers: [Word], edit rng: Rng) {
@@ -233,6 +288,7 @@ fn shuffled(plain: [Word], sign: Group?, heard: Ear, edit rng: Rng) -> List<Grou
   claim is_word_round(result, heard.scores.size)
   claim every word in result { heard.knows_all(word) }
   claim every word in plain { result.has(word) }
+  claim if sign is some(it) { result.has(it) }
 
   var groups: List<Group> = [plain[0], plain[1], sign else plain[2]]
   prove not is_call_sign(plain[0]) and not is_call_sign(plain[1])
@@ -248,19 +304,11 @@ fn usable_words(heard: Ear) -> List<Word> {
   words.all.filter(word => heard.knows_all(word))
 }
 
-// One of her latest three that a word can have. A call sign can have any but two digits.
-fn rhythm_for_words(progress: Progress, usable: [Word], edit rng: Rng) -> Rhythm? {
-  claim if result is some(rhythm) { progress.ear.knows_all(rhythm.letters()) }
+// Her latest three, in any order. The gap between words is in every round anyway.
+fn rhythms_for_words(progress: Progress, edit rng: Rng) -> List<Rhythm> {
+  claim every rhythm in result { progress.ear.knows_all(rhythm.letters()) }
 
-  var choices = List<Rhythm>()
-  for trouble in troubles.pressing(progress.hand.rhythms) {
-    core = trouble.what.letters()
-    if trouble.what == :word_gap or not progress.ear.knows_all(core) { continue }
-    fits_call_sign = progress.ear.has_digit() and core.count(letter => letter.is_digit()) <= 1
-    if fits_call_sign or usable.any(word => words.has_core(word, core)) {
-      choices.push(trouble.what)
-    }
-  }
-
-  rng.choice(choices)
+  var rhythms = troubles.pressing(progress.hand.rhythms).map(it => it.what)
+  rng.shuffle(edit rhythms)
+  rhythms.filter(it => it != :word_gap and progress.ear.knows_all(it.letters()))
 }

@@ -184,24 +184,35 @@ test "ten built-in words of hers are still in about half the rounds, and never t
 }
 
 // Of her entries and the built-in words, CQ is in just CQ, QZ in just K1QZ, and K5 in none.
-test "a missed word and a rhythm come first, and hers have half of the rounds with room" {
-  (count, missed, fused, own, due) = each(
-    (36, "SEEM", "", "ANNA", "ANNA"),
-    (36, "", "CQ", "ANNA", "ANNA"),
-    (26, "SEEM", "CQ", "ANNA", "ANNA"),
-    (36, "SEEM", "CQ", "ANNA W1AW", "W1AW"),
-    (36, "SEEM", "K5", "ANNA W1AW", "ANNA"),
-    (36, "SEEM", "QZ", "W1AW K1QZ", "K1QZ"),
-    (12, "ANNA", "", "ANNA PAUL", "PAUL"),
+test "her entries share half the rounds, and a rhythm gives way only if there's no room for both" {
+  (count, missed, fused, own, in_the_way) = each(
+    (36, "SEEM", "", "ANNA", ""),
+    (36, "", "CQ", "ANNA", ""),
+    (26, "SEEM", "CQ", "ANNA", ""),
+    (36, "SEEM", "CQ", "ANNA W1AW", ""),
+    (36, "SEEM", "K5", "ANNA W1AW", "W1AW"),
+    (36, "SEEM", "QZ", "W1AW K1QZ", "W1AW"),
+    (12, "ANNA", "", "ANNA PAUL", ""),
   )
   var learned = word_learner(count)
   if missed != "" { miss(edit learned, missed) }
   if fused != "" { fuse(edit learned, fused) }
   drawn = rounds(learned, own: own, count: 200)
   expect missed == "" or times_played(drawn, missed) == 200
-  expect drawn.all(round => Set.of(round).size == 3 and round.any(word => word.contains(fused)))
-  expect is_about_half(drawn, due)
-  expect own.words().list().all(it => it == due or it == missed or times_played(drawn, it) == 0)
+  expect drawn.all(round => Set.of(round).size == 3)
+  expect drawn.all(round => round.any(word => word.contains(fused)) != round.has(in_the_way))
+  entries = own.words().list()
+  expect entries.all(it => it == missed or 70 <= times_played(drawn, it) * entries.size <= 130)
+}
+
+test "beside a call sign of hers that has no room for one rhythm, a round has another" {
+  var learned = word_learner(36)
+  miss(edit learned, "SEEM")
+  fuse(edit learned, "K5")
+  fuse(edit learned, "CQ")
+  drawn = rounds(learned, own: "W1AW")
+  expect times_played(drawn, "W1AW") > 0
+  expect drawn.all(round => round.any(word => word.contains("CQ") or word.contains("K5")))
 }
 
 // She has 36 letters, has missed PLANT, and has short dots in this letter to work on.
