@@ -258,3 +258,37 @@ test "on a phone the longest round's tapes are readable, and the key stays under
   expect symbols.size == 2 * 18
   expect every i in 1..symbols.size { not symbols[i].overlaps(symbols[i - 1]) }
 }
+
+// Whether every match is wholly in a window of this size.
+fn is_on_screen(tab: BrowserTab, target: Str, width: Int, height: Int) -> Bool {
+  tab.bounding_boxes(target).all(
+    it => it.x >= 0.0
+      and it.y >= 0.0
+      and it.x + it.width <= F64(width)
+      and it.y + it.height <= F64(height)
+  )
+}
+
+test "on a phone, her marks and the key are both in view once her words are checked" {
+  set_time_limit(120s)
+  (width, height) = each((360, 640), (390, 664))
+  tab = open_as(word_learner(8))
+  tab.resize(width, height)
+  tab.set_frame_rate(4)
+  tab.click("Start listening")
+  expect heard_words() == ["KNEE", "MUSE", "EARN"]
+  answer(tab, "? MUSE EARN")
+  expect tab.texts(css("#copy-verdict")) == ["You copied 2 of 3"]
+  for target in [css("#copy-verdict"), css(".hearings li"), css("#key")] {
+    expect is_on_screen(tab, target, width, height)
+  }
+
+  key = tab.bounding_box("Morse key")
+  for tone in spaced("KNEE MUSE EARN", [700, 700]) {
+    send(tab, [tone])
+    expect tab.bounding_box("Morse key") == key
+  }
+
+  wait(1300ms)
+  expect tab.is_visible("Sent cleanly")
+}
