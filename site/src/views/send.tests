@@ -4,7 +4,7 @@ import ../operator { FakeSpeaker, answer, copy_first, heard, heard_words, open_a
 import ../rules/helpers { Fist, groups, learner, letters, spaced, tapped, wobbled, word_learner }
 import ../rules/word_copying
 import ../speaker { Speaker }
-import ../rules/progress { Progress }
+import ../rules/progress { Mode, Progress }
 import ../rules/sending
 
 with test_tabs, Speaker = FakeSpeaker {}
@@ -291,4 +291,49 @@ test "on a phone, her marks and the key are both in view once her words are chec
 
   wait(1300ms)
   expect tab.is_visible("Sent cleanly")
+}
+
+// The same text with a wrong letter at each of these places, which each get a button.
+fn misheard(text: Str, is_wrong: fn(Int) -> Bool) -> Text {
+  List
+    .filled_by(text.size, i => {
+      if not is_wrong(i) { "{text[i..i + 1]}" } else if text[i] == '0' { "9" } else { "0" }
+    })
+    .join("")
+}
+
+test "at any size her tallest marks show with the key, which no try or retry moves" {
+  set_time_limit(180s)
+  (width, height) = each((360, 640), (412, 915), (700, 640), (768, 1024), (1100, 640), (1210, 640))
+  var learned = with_long_words()
+  learned.choose(each(Mode.words, Mode.groups))
+  tab = open_as(learned)
+  tab.resize(width, height)
+  tab.set_frame_rate(4)
+  tab.click("Start listening")
+  if learned.mode == :words {
+    answer(tab, heard_words().map(word => misheard(word, i => i == 0)).join(" "))
+  } else {
+    answer(tab, misheard(heard(), _ => true))
+  }
+
+  for target in [css("#copy-verdict"), css(".hearings li"), css("#key")] {
+    expect is_on_screen(tab, target, width, height)
+  }
+
+  expect not tab.bounding_box(css(".hearings")).overlaps(tab.bounding_box("Morse key"))
+
+  // The first try reads as so many letters that its verdict is longer than a line.
+  for count in [39, 2] {
+    key = tab.bounding_box("Morse key")
+    send(tab, perfect("E".repeat(count - 1)))
+    expect tab.bounding_box("Morse key") == key
+    wait(300ms)
+    tab.key_down("space")
+    expect tab.bounding_box("Morse key") == key
+    tab.key_up("space")
+    expect is_on_screen(tab, css(".controls .primary"), width, height)
+    tab.press("enter")
+    expect tab.count(css("#send-verdict")) == 1
+  }
 }
