@@ -78,3 +78,12 @@ h1 em, h2 > svg { color: var(--tint) }
 @media (max-width: 40rem) {
   .controls { grid-template-columns: 1fr }
 }
+
+/* The page leaves room for a docked key. */
+@media (max-width: 75rem) {
+  html:has(.dock) {
+    --dock-height: 7rem;
+    padding-bottom: var(--dock-height);
+    scroll-padding-bottom: var(--dock-height);
+  }
+}

@@ -20,7 +20,9 @@ pub view MarkedTapes(drill: Drill, review: Review) {
   <header role="status">
     <h2 id="send-verdict">
       <Icon name={icons.hand}/>
-      if review.is_clean() { "Sent cleanly" } else { "That read as {review.read_as()}" }
+      <span>
+        if review.is_clean() { "Sent cleanly" } else { "That read as {review.read_as()}" }
+      </span>
     </h2>
     if review.has_speed() {
       <span class="speed">

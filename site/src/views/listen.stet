@@ -92,7 +92,7 @@ pub view CopyResult(drill: Drill, marks: Marks) {
     :words(copies) => "{copies.count(it => it.is_right())} of {copies.size}"
   }
 
-  <section class="panel ear" aria-label="Ear">
+  <section id="marks" class="panel ear" aria-label="Ear">
     <header>
       <h2 id="copy-verdict">
         <Icon name={icons.ear}/>"You copied {@score}"

@@ -12,9 +12,27 @@ import ./parts { KeyHint }
 import ./straight_key { StraightKey }
 import ./tape { Tapes }
 
+// send.css docks the key at this width.
+const docked = "(max-width: 75rem)"
+
 pub view SendPanel(drill: Drill) {
   // The review gives way as soon as the key goes down for another try.
   live finished = if keying.held is none { round.review } else { none }
+
+  // This shows as much of her sending as it can without losing sight of her marks.
+  task show_with_marks {
+    Window.scroll_into_view("controls")
+    Window.scroll_into_view("marks")
+  }
+
+  // Only a docked key stays where it is when the page scrolls.
+  task show_findings {
+    restart on round.review
+
+    if round.review is not none and Window.matches_media(docked) {
+      Window.scroll_into_view("controls")
+    }
+  }
 
   <section class="panel hand" aria-label="Hand">
     if @finished is some(review) {
@@ -22,9 +40,8 @@ pub view SendPanel(drill: Drill) {
     } else {
       <Sending drill={drill}/>
     }
-    <div class="controls">
-      <StraightKey takes_focus={true}/>
-      <div class="beside">
+    <div id="controls" class="controls">
+      <div class="advice">
         if @finished is some(review) {
           <Findings review={review}/>
         } else {
@@ -34,6 +51,9 @@ pub view SendPanel(drill: Drill) {
             if drill.mode == :words { " Pause over twice as long between words." }
           </p>
         }
+      </div>
+      <div class="dock">
+        <StraightKey takes_focus={true}/>
         <div class="row"><Buttons/></div>
       </div>
     </div>

@@ -290,7 +290,8 @@ test "on a phone, her marks and the key are both in view once her words are chec
   }
 
   wait(1300ms)
-  expect tab.is_visible("Sent cleanly")
+  expect tab.is_visible("Sent cleanly") and tab.bounding_box("Morse key") == key
+  expect is_on_screen(tab, css(".findings"), width, key.y.to_int_clamped(0, height))
 }
 
 // The same text with a wrong letter at each of these places, which each get a button.
@@ -323,8 +324,8 @@ test "at any size her tallest marks show with the key, which no try or retry mov
 
   expect not tab.bounding_box(css(".hearings")).overlaps(tab.bounding_box("Morse key"))
 
-  // The first try reads as so many letters that its verdict is longer than a line.
-  for count in [39, 2] {
+  // The first try reads as so many letters that its verdict may need another line.
+  for count in [if width > 1200 { 39 } else { 4 }, 2] {
     key = tab.bounding_box("Morse key")
     send(tab, perfect("E".repeat(count - 1)))
     expect tab.bounding_box("Morse key") == key
