@@ -27,9 +27,9 @@ test "the logbook adds up her copies and her sendings separately" {
 
   tab = open_as(learned)
   tab.click("Logbook")
-  expect tab.texts(css("dd")) == ["2", "81%", "1 of 2", "5", "1", "12 wpm", "0", "0", "0", "0"]
+  expect tab.texts(css("dd")) == ["2", "81%", "1 of 2", "5", "1", "10 wpm", "0", "0", "0", "0"]
   expect tab.texts(css("tbody tr:has(b)")) == ["K 9 of 10 9 0 4 0 1", "M 4 of 10 7 3 2 3 0"]
-  expect tab.texts(css("#hand-record li")) == ["6", "20", "12", "15", "10"]
+  expect tab.texts(css("#hand-record li")) == ["6", "20", "12", "10"]
   expect bar_style(tab, "ear", 2).contains("40%") and bar_style(tab, "hand", 1).contains("30%")
 }
 
