@@ -17,33 +17,29 @@ pub fn likeliest(meant: [Letter], tones: [Tone], breaks: [Int]) -> Explanation {
   proved require not meant.is_empty()
   claim accounts_for(result, meant, tones)
 
+  // Most tries leave nothing to explain, which saves the search.
+  as_meant = in_order(meant, tones, breaks)
+  so_far = sending.review_as(as_meant, meant, tones, breaks)
+  if so_far.is_clean() { return as_meant }
+  may_have_stopped = tones.size < morse.count_marks(meant)
+  if may_have_stopped and count_mistakes(so_far) == 0 { return as_meant }
+
   // The first of these wins a tie, so stopping goes before skipping.
   var ways = List<Explanation>()
-  may_have_stopped = tones.size < morse.count_marks(meant)
-  if may_have_stopped {
-    stopped = in_order(meant, tones, breaks)
-
-    // This is the usual case while she's sending, and it saves the search.
-    so_far = sending.review_as(stopped, meant, tones, breaks)
-    if count_mistakes(so_far, is_uneven: false) == 0 { return stopped }
-    ways.push(stopped)
-  }
-
   dot = sending.measure_dot(meant, tones, breaks)
   if may_have_stopped {
     counts = sending.share_out(meant, tones, breaks, dot, is_stop_free: true).counts
-    ways.push(Explanation { dot, counts })
+    ways = [as_meant, Explanation { dot, counts }]
   }
 
   ways += swaps(meant, tones, breaks)
   ways.push(Explanation { dot, counts: sending.share_out(meant, tones, breaks, dot).counts })
 
-  is_uneven = reading.is_uneven(tones, dot)
   ways.min_by(way => {
     sent = sending.review_as(way, meant, tones, breaks)
 
     // A swap makes two letters wrong, but it's one mistake.
-    mistakes = count_mistakes(sent, is_uneven: is_uneven) - (if way.has_swap { 1 } else { 0 })
+    mistakes = count_mistakes(sent) - (if way.has_swap { 1 } else { 0 })
     (mistakes, is_unfinished(sent))
   }) else panic("there's always a closest match")
 }
@@ -76,6 +72,9 @@ fn swaps(meant: [Letter], tones: [Tone], breaks: [Int]) -> List<Explanation> {
     (from, to) = (morse.count_marks(meant[..at - 1]), morse.count_marks(meant[..=at]))
     if to > tones.size or first.size == second.size or first + second == second + first { continue }
 
+    // Her gap between the two has to have moved, which is quicker to see than her dot.
+    if tones[from + second.size].gap <= tones[from + first.size].gap { continue }
+
     var order: List<Letter> = copy meant
     order.swap(at - 1, at)
     way = in_order(order, tones, breaks)
@@ -90,8 +89,9 @@ fn swaps(meant: [Letter], tones: [Tone], breaks: [Int]) -> List<Explanation> {
 // Neither stopping nor skipping counts, so skipping wins only if it saves some other mistake.
 // A near miss is no better as the stroke of a later letter, so it doesn't count either. But if her
 // timing is even, only a badly measured dot can make one.
-fn count_mistakes(sent: Review, is_uneven: Bool) -> Int {
-  flags = sent.faults().count(fault => not (is_uneven and is_near_miss(fault, sent.dot)))
+fn count_mistakes(sent: Review) -> Int {
+  is_even = is_evenly_timed(sent.tones)
+  flags = sent.faults().count(fault => is_even or not is_near_miss(fault, sent.dot))
   wrong = sent.wrong().count(attempt => not attempt.tones.is_empty())
   flags + wrong + count_rushed_words(sent) - (if ends_mid_letter(sent) { 1 } else { 0 })
 }
@@ -112,6 +112,13 @@ fn count_rushed_words(sent: Review) -> Int {
 // which may be just like the others inside her letters.
 fn is_near_miss(fault: Fault, dot: Dot) -> Bool {
   fault.rhythm is :split(_) | :long_dot(_) | :short_dash(_) and 3 * dot <= 2 * fault.ms <= 5 * dot
+}
+
+// Whether each length is one that a steady hand could have, taking her shortest tone for a dot.
+fn is_evenly_timed(tones: [Tone]) -> Bool {
+  dot = tones.map(tone => tone.length).min() else return true
+  not tones.any(tone => 5 * dot < 4 * tone.length < 11 * dot)
+    and not tones[1..].any(tone => 7 * dot < 4 * tone.gap < 11 * dot)
 }
 
 fn is_unfinished(sent: Review) -> Bool {

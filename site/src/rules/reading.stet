@@ -47,13 +47,6 @@ pub fn guess_dot(tones: [Tone], expected: Dot) -> Dot {
   pooled_dot(runs(tones, rough)) else rough
 }
 
-// Whether a tone or a gap is well between one dot and three, going by the tones alone.
-pub fn is_uneven(tones: [Tone], expected: Dot) -> Bool {
-  dot = guess_dot(tones, expected)
-  lengths = tones.map(tone => tone.length) + tones[min(1, tones.size)..].map(tone => tone.gap)
-  lengths.any(ms => 5 * dot < 4 * ms < 11 * dot)
-}
-
 // These weights are small beside the 1.2 that a tone costs when it's three times too long.
 const surprise_weight = 0.3
 const letter_gap_cost = 0.1

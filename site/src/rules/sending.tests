@@ -326,6 +326,11 @@ test "she isn't taken to have skipped on to a later word without pausing for it"
   expect sent.faulty_rhythms() == [:fused(:e, :e)] and begun(sent) == "SEE-------"
 }
 
+test "a steady hand with open gaps that skips a letter isn't taken to have stopped, badly timed" {
+  sent = review(letters("WREPHQ"), Fist(50, 150, 87, 204).send("WREPQ"))
+  expect sent.faults().is_empty() and begun(sent) == "WREP-Q"
+}
+
 test "two letters in the wrong order are wrong, and aren't flagged" {
   (meant, sent, wrong) = each(("MSRES", "MSERS", "RE"), ("NFTKEN", "FNTKEN", "NF"))
   found = review(letters(meant), spaced(sent, []))
