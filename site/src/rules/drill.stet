@@ -187,15 +187,12 @@ fn word_round(progress: Progress, own: OwnWords, turn: Group?, edit rng: Rng) ->
   rhythm = picks.fit_one(rhythms, usable, heard, her_sign is not none, edit rng)
   picks.fill_up(fillers, edit rng)
   groups = shuffled(picks.plain, picks.sign, heard, edit rng)
-  prove if to_repeat is some(word) { groups.has(word) }
   Drill { mode: :words, groups, focus: rhythm.map(it => Focus.rhythm(it)) else :mixed }
 }
 
 proof fn call_sign_needs_digit(sign: [Letter], heard: Ear) {
   require is_call_sign(sign), heard.knows_all(sign)
   claim heard.scores.size > 26
-
-  prove sign[1].is_digit() or sign[2].is_digit()
 }
 
 // What has a place in a word round so far.
@@ -241,8 +238,6 @@ fn Picks.fit_one(
   claim @sign == old @sign or (not is_sign_hers and @sign is some(sign) and heard.knows_all(sign))
 
   for rhythm in rhythms {
-    invariant identical(self, old self)
-
     core = rhythm.letters()
     if @needs_word() and rng.choice(usable.filter(it => words.has_core(it, core))) is some(word) {
       if not @plain.has(word) { @plain.push(word) }

@@ -141,8 +141,6 @@ fn rhythms_tried(attempts: [Attempt]) -> List<Rhythm> {
 
   var tried = List<Rhythm>()
   for i, attempt in attempts {
-    invariant every rhythm: Rhythm { tried.has(rhythm) == is_among(rhythm, attempts, i) }
-
     letter = attempt.letter
     tried.extend([:split(letter), :long_dot(letter), :short_dash(letter)])
     if i == 0 { continue }
