@@ -109,13 +109,13 @@ pub spec fn was_flagged(rhythm: Rhythm, review: Review) -> Bool {
 }
 
 pub spec fn was_sent(rhythm: Rhythm, review: Review) -> Bool {
-  is_whole(review) and is_among(rhythm, review.attempts, review.attempts.size)
+  is_whole(review) and is_among(rhythm, review.attempts)
 }
 
-// Whether the first `count` attempts have a rhythm's letters side by side in one word, or for the
-// gap between words, the start of a later word.
-spec fn is_among(rhythm: Rhythm, attempts: [Attempt], count: Int) -> Bool {
-  any i in 0..count {
+// Whether a try has a rhythm's letters side by side in one word, or for the gap between words, the
+// start of a later word.
+spec fn is_among(rhythm: Rhythm, attempts: [Attempt]) -> Bool {
+  any i in 0..attempts.size {
     match rhythm {
       :fused(first, second) => is_at(first, attempts, i - 1)
         and is_at(second, attempts, i)
@@ -135,9 +135,7 @@ spec fn starts_word(attempts: [Attempt], i: Int) -> Bool {
 }
 
 fn rhythms_tried(attempts: [Attempt]) -> List<Rhythm> {
-  claim every rhythm: Rhythm {
-    result.has(rhythm) == is_among(rhythm, attempts, attempts.size)
-  }
+  claim every rhythm: Rhythm { result.has(rhythm) == is_among(rhythm, attempts) }
 
   var tried = List<Rhythm>()
   for i, attempt in attempts {
