@@ -47,6 +47,17 @@ pub fn open_as(learned: Progress, own: Str = "") -> BrowserTab {
   tab
 }
 
+// A new learner's page, on which this group has just played as her first.
+pub fn open_with_first_group(group: Str) -> BrowserTab {
+  tab = open_as(Progress())
+  tab.set_frame_rate(4)
+  loop {
+    tab.click("Start listening")
+    if heard() == group { return tab }
+    tab.reload()
+  }
+}
+
 pub fn answer(tab: BrowserTab, text: Str) {
   tab.type("Your copy", text)
   tab.press("enter")

@@ -147,6 +147,20 @@ test "a rhythm that no word has, or the gap between words, still leaves a whole 
   expect rounds(learned).all(round => Set.of(round).size == 3)
 }
 
+test "the gap between words is one of a word round's latest three rhythms, but not of a group's" {
+  var learned = learner(26)
+  for pair in ["CQ", "TH", "ST"] { fuse(edit learned, pair) }
+  learned.record_sending(review_words("US ME", spaced("US ME", [300])), [])
+  rhythms: List<Rhythm> = [:word_gap, :fused(:s, :t), :fused(:t, :h), :fused(:c, :q)]
+  expect learned.hand.rhythms.map(it => it.what) == rhythms
+
+  (mode, due) = each((Mode.groups, rhythms[1..]), (Mode.words, rhythms[1..3]))
+  learned.choose(mode)
+  var rng = random.new(0)
+  focuses = List.filled_by(60, _ => next(learned, OwnWords(), edit rng).focus)
+  expect Set.of(focuses) == Set.of(due.map(it => Focus.rhythm(it)))
+}
+
 fn times_played(drawn: [List<Text>], word: Str) -> Int { drawn.count(round => round.has(word)) }
 
 // Whether 70 to 130 of 200 rounds have one of these entries.

@@ -384,3 +384,22 @@ test "a timing fault elsewhere doesn't hide a swap" {
   sent = review(letters("NFTKEN"), tones)
   expect sent.faulty_rhythms() == [:long_dot(:k)] and sent.wrong().map(it => it.letter) == [:n, :f]
 }
+
+// These three are among the known limits in README.md.
+test "skipping to a last letter that's how the one before begins is taken for stopping" {
+  sent = reviewed("KMSE", "-.- -- .")
+  expect sent.attempts.map(it => it.verdict) == [:clean, :clean, :wrong, :wrong]
+  expect begun(sent) == "KMS-" and sent.faults().is_empty() and sent.dot == 100
+}
+
+test "stopping after a fault that makes a perfect later letter is taken for skipping" {
+  sent = reviewed("URS", "...")
+  expect sent.attempts.map(it => it.verdict) == [:wrong, :wrong, :clean]
+  expect begun(sent) == "--S" and sent.faults().is_empty() and sent.dot == 100
+}
+
+test "a swap with the same strokes either way is taken for bad timing" {
+  sent = reviewed("SEKM", ". ... -.- --")
+  expect sent.wrong().is_empty() and sent.dot == 100
+  expect sent.faults().map(it => it.rhythm) == [:split(:s), :fused(:s, :e)]
+}

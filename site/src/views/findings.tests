@@ -1,8 +1,9 @@
 import test_tabs { BrowserTab, css, wait }
 import ../operator {
-  FakeSpeaker, answer, copy_first, heard, heard_words, last_tones, open_as, perfect, send,
+  FakeSpeaker, answer, copy_first, heard, heard_words, last_tones, open_as, open_with_first_group,
+  perfect, send,
 }
-import ../rules/helpers { learner, spaced, word_learner }
+import ../rules/helpers { learner, spaced, tapped, word_learner }
 import ../rules/progress { Progress }
 import ../rules/timing
 import ../speaker { Speaker }
@@ -77,6 +78,49 @@ test "a wrong letter is named, and isn't flagged as timing" {
   spoken = if group[3..] == "K" { "dah-di-dah" } else { "dah-dah" }
   expect findings(tab) == ["{group[3..]} came out as H. It goes {spoken}."]
   expect tab.count(css(".flag")) == 0 and not tab.has_text(css(".findings"), "best guess")
+}
+
+test "a rhythm's faults share one finding, and findings are numbered from left to right" {
+  tab = open_with_first_group("KMMK")
+  answer(tab, "KMMK")
+  var tones = perfect("KMMK")
+  tones[1].length = 230
+  tones[4].gap = 260
+  tones[6].length = 150
+  tones[8].length = 250
+  send(tab, tones)
+  tab.press("enter")
+  expect tab.is_visible("That read as OTTNO") and tab.texts(css(".speed b")) == ["12 wpm"]
+  expect tab.texts(css(".flag")) == ["1", "2", "3", "1"]
+  expect findings(tab) == [
+    "A long dot in K became a dash. It lasted 2.3, then 2.5 dots. Aim for 1.",
+    "A long gap split M apart. It lasted 2.6 dots. Aim for 1.",
+    "A short dash in M became a dot. It lasted 1.5 dots. Aim for 3.",
+  ]
+  expect tab.texts(css("#rhythms .name")).map(name => name.upper_ascii())
+    == ["SHORT DOTS IN K", "KEEPING M TOGETHER", "FULL DASHES IN M"]
+}
+
+test "strokes that spell no letter, and a letter that's left out, each have a finding" {
+  tab = open_with_first_group("KMMK")
+  answer(tab, "KMMK")
+  send(tab, tapped("-.- ..-- --"))
+  tab.click("Done")
+  expect tab.is_visible("That read as K?M") and tab.count(css(".flag")) == 0
+  expect findings(tab) == ["M had the wrong strokes. It goes dah-dah.", "K was left out."]
+}
+
+test "long waits between letters are clean, and are played back as two seconds at most" {
+  tab = open_with_first_group("KMMK")
+  answer(tab, "KMMK")
+  var tones = perfect("KMMK")
+  tones[3].gap = 5000
+  tones[5].gap = 1900
+  send(tab, tones)
+  tab.press("enter")
+  expect tab.is_visible("Sent cleanly")
+  tab.click("Hear yours")
+  expect last_tones().map(tone => tone.gap) == [0, 100, 100, 2000, 100, 1900, 100, 300, 100, 100]
 }
 
 test "tapping that never stops is reviewed after forty tones" {

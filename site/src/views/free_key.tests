@@ -42,6 +42,24 @@ test "SOS shows as sent, with dots of 125 and 175 ms in turn" {
   expect tab.texts(css(".message")) == ["SOS"] and tab.name_of(css(".tape svg")) == "You: S O S"
 }
 
+test "her speed in Practice settles whether three even tones are TTT or a slow S" {
+  slow = Fist(300, 900, 300, 900)
+  tab = open_tab("/")
+  tab.click("Free key")
+  send(tab, slow.send("S"))
+  expect tab.texts(css(".message")) == ["TTT"]
+  tab.click("Clear")
+
+  tab.click("Practice")
+  send(tab, slow.send(copy_first(tab)))
+  tab.press("enter")
+  expect tab.is_visible("Sent cleanly")
+
+  tab.click("Free key")
+  send(tab, slow.send("S"))
+  expect tab.texts(css(".message")) == ["S"] and tab.texts(css(".speed")) == ["4 wpm"]
+}
+
 test "a half-typed copy waits for her return" {
   tab = open_tab("/")
   tab.click("Start listening")

@@ -1,5 +1,7 @@
 import test_tabs { css, open_tab, wait }
-import ../operator { FakeSpeaker, answer, heard, heard_words, last_tones, open_as }
+import ../operator {
+  FakeSpeaker, answer, heard, heard_words, last_tones, open_as, open_with_first_group,
+}
 import ../rules/helpers { learner, word_learner }
 import ../speaker { Speaker }
 import ../rules/timing
@@ -27,6 +29,20 @@ test "a mistake is shown, and the two letters can be compared" {
   expect tab.texts(css(".hearings small")) == ["not R", "missed", "right", "right"]
   tab.click("{group[..1]}, then R")
   expect heard() == "{group[..1]}R"
+}
+
+test "a mix-up either way round has one button, and the next group is picked for it" {
+  tab = open_with_first_group("KMMK")
+  answer(tab, "MKKM")
+  expect tab.texts(css("#marks button")) == ["K, then M", "Play again"]
+  tab.press("enter")
+  answer(tab, heard())
+  expect tab.texts(css(".purpose")) == ["Picked to practice telling K and M apart."]
+
+  tab.press(each("ctrl+space", "alt+space"))
+  expect Speaker.hold.calls.is_empty() and tab.texts(css(".strokes"))[0].starts_with("0 of")
+  tab.press("space")
+  expect Speaker.hold.calls.size == 1 and tab.texts(css(".strokes"))[0].starts_with("1 of")
 }
 
 test "a blank answer plays the group again, and a slip of the keyboard can be mended" {

@@ -1,6 +1,7 @@
 import json
 import test_tabs { BrowserTab, css, open_tab }
 import ../operator { FakeSpeaker, answer, copy_first, heard, heard_words, open_as, perfect, send }
+import ../rules/copying
 import ../rules/helpers { groups, learner, letters, tapped, word_learner }
 import ../rules/sending
 import ../rules/word_copying
@@ -35,6 +36,16 @@ test "U arrives with the group that makes both letters reliable, and is introduc
   expect tab.is_visible("Meet U")
   tab.press("enter")
   expect heard().has('U')
+}
+
+test "with all her letters, she's told when she'll be done, and then that she is" {
+  var learned = learner(36)
+  tab = open_as(learned)
+  expect tab.texts(css("#outlook"))
+    == ["You're done when every letter has 9 of its last 10 right. So far 0 has 1."]
+  learned.record_copy(copying.mark(letters("00000000"), "00000000"))
+  tab.store(:local, "progress", json.encode(learned))
+  expect tab.texts(css("#outlook")) == ["You copy every letter reliably. Now turn up the speed!"]
 }
 
 test "a confused pair is drilled side by side until three groups are right" {
