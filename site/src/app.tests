@@ -1,6 +1,6 @@
 import test_tabs { css, open_tab }
 import ./operator { FakeSpeaker, copy_first, open_as }
-import ./rules/helpers { learner, word_learner }
+import ./rules/helpers { learner, perfect, word_learner }
 
 test "every screen fits a phone, with all the letters" with test_tabs, Speaker = FakeSpeaker {} {
   set_time_limit(120s)
@@ -45,7 +45,7 @@ test "the page survives random use, with the browser's real audio" with test_tab
   tab = open_as(learner(9))
   tab.click("Start listening")
   operator.answer(tab, "?")
-  operator.send(tab, operator.perfect("K"))
+  operator.send(tab, perfect("K"))
   tab.run_random_steps(60)
 }
 
@@ -54,6 +54,6 @@ test "a round of words survives random use" with test_tabs, Speaker = FakeSpeake
   tab = open_as(word_learner(27))
   tab.click("Start listening")
   operator.answer(tab, "? K ?")
-  operator.send(tab, operator.perfect("K"))
+  operator.send(tab, perfect("K"))
   tab.run_random_steps(40)
 }

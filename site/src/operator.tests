@@ -82,9 +82,6 @@ pub fn copy_first(tab: BrowserTab) -> Text {
   group
 }
 
-// The letters as perfect tones, with a dot of 100 ms.
-pub fn perfect(text: Str) -> List<Tone> { helpers.tapped(helpers.sketch_of(helpers.letters(text))) }
-
 pub fn send(tab: BrowserTab, tones: [Tone]) {
   for tone in tones {
     wait(Duration.from_ms(tone.gap))

@@ -1,8 +1,8 @@
 // What sending in a round does to her record, saved and on the screen.
 import json
 import test_tabs { BrowserTab, css, open_tab, wait }
-import ./operator { FakeSpeaker, answer, heard, heard_words, open_as, perfect, send }
-import ./rules/helpers { Fist, learner, letters, spaced, tapped, word_learner }
+import ./operator { FakeSpeaker, answer, heard, heard_words, open_as, send }
+import ./rules/helpers { Fist, learner, letters, perfect, spaced, tapped, word_learner }
 import ./rules/progress { Progress }
 import ./speaker { Speaker }
 

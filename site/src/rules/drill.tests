@@ -1,6 +1,6 @@
 import ./copying
 import ./helpers {
-  groups, learner, letters, own_list, review_words, sketch_of, spaced, tapped, word_learner,
+  groups, learner, letters, own_list, perfect, review_words, spaced, tapped, word_learner,
 }
 import ./word_copying
 
@@ -107,7 +107,7 @@ fn miss(edit learned: Progress, text: Str) {
 
 fn fuse(edit learned: Progress, text: Str) {
   meant = letters("K{text}K")
-  var tones = tapped(sketch_of(meant))
+  var tones = perfect(morse.spell(meant))
   tones[morse.count_marks(meant[..2])].gap = 100
   learned.record_sending(sending.review(meant, tones), [])
 }
@@ -231,7 +231,7 @@ test "beside a call sign of hers that has no room for one rhythm, a round has an
 
 // She has 36 letters, has missed PLANT, and has short dots in this letter to work on.
 fn with_heavy_dots(letter: Str) -> Progress {
-  var learned = word_learner(36), tones = tapped(sketch_of(letters("R{letter}R")))
+  var learned = word_learner(36), tones = perfect("R{letter}R")
   miss(edit learned, "PLANT")
   tones[4].length = 230
   learned.record_sending(sending.review(letters("R{letter}R"), tones), [])

@@ -1,11 +1,11 @@
 import random
-import ./helpers { any_round, spaced, text_of, wobbled }
+import ./helpers { any_round, perfect, text_of, wobbled }
 
 // Stopping and swapping mustn't explain away the faults that she does have.
 test "a try with all its strokes and up to three timing faults gets the closest match" (seed: u32) {
   var rng = random.new(seed)
   drill = any_round(edit rng)
-  var tones = spaced(text_of(drill), [700, 700])
+  var tones = perfect(text_of(drill))
   for _ in 0..rng.below(4) {
     edit tone = tones[rng.below(tones.size)]
     if rng.chance(0.5) {

@@ -1,4 +1,4 @@
-import ./helpers { Fist, HumanDot, letters, review_words, spaced, tapped }
+import ./helpers { Fist, HumanDot, letters, perfect, review_words, spaced, tapped }
 
 // Each sending is a round of its own.
 fn after_sending(sendings: [(Str, Str)]) -> Hand {
@@ -62,35 +62,34 @@ test "a short gap between words lists that rhythm alone, and no letter is mistim
 test "the gap between words is sent right only by a try that has every letter" {
   (sent, left) = each(("USE SEEM", 2), ("USE SEEM HURE", 2), ("USE SEEM SUKE", 2), (round, 1))
   var hand = Hand { rhythms: [Trouble { what: :word_gap, passes_left: 2 }] }
-  hand.record(review_words(round, spaced(sent, [700, 700])), [])
+  hand.record(review_words(round, perfect(sent)), [])
   expect counts(hand) == [(:word_gap, left)]
 }
 
 test "a gap between words doesn't pass for one between letters, nor a group's for a word's" {
   rhythms: List<Rhythm> = [:word_gap, :fused(:s, :e), :fused(:e, :s)]
   var hand = Hand { rhythms: rhythms.map(it => troubles.fresh(it)) }
-  clean = review_words(round, spaced(round, [700, 700]))
+  clean = review_words(round, perfect(round))
   hand.record(clean, [])
   hand.record(clean, [clean])
   expect counts(hand) == [(:word_gap, 2), (:fused(:s, :e), 2), (:fused(:e, :s), 3)]
-  hand.record(sending.review(letters("KMURMK"), spaced("KMU RMK", [700])), [])
+  hand.record(sending.review(letters("KMURMK"), perfect("KMU RMK")), [])
   expect counts(hand)[0] == (:word_gap, 2)
 }
 
 test "a letter that's left out, or words in the wrong order, list no rhythm and set no speed" {
   var hand = Hand {}
   hand.record(sending.review(letters("KRESS"), Fist(100, 300, 50, 300).send("RESS")), [])
-  hand.record(review_words("SUM SEEKS SURE", spaced("SEEKS SUM SURE", [700, 700])), [])
+  hand.record(review_words("SUM SEEKS SURE", perfect("SEEKS SUM SURE")), [])
   expect counts(hand) == [] and hand.usual_dot() == 120 and hand.sendings == 2
 }
 
 test "a try with a wrong letter neither restarts a count nor takes one off, nor uses up its round" {
   var hand = Hand { rhythms: [Trouble { what: :long_dot(:k), passes_left: 2 }] }
-  var heavy = spaced("KMTK", [])
+  var heavy = perfect("KMTK")
   heavy[1].length = 230
-  tries = [heavy, spaced("KMTK", []), spaced("KMMK", [])].map(
-    tones => sending.review(letters("KMMK"), tones)
-  )
+  tries =
+    [heavy, perfect("KMTK"), perfect("KMMK")].map(tones => sending.review(letters("KMMK"), tones))
   expect tries[0].faulty_rhythms() == [:long_dot(:k)]
   expect tries[0].wrong().map(it => it.letter) == [:m]
   for i, review in tries {

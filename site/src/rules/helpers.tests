@@ -42,18 +42,23 @@ pub fn Fist.send(self, text: Str) -> List<Tone> {
   @tap(groups(text).map(word => sketch_of(word)).join("/"))
 }
 
-// A sketch in the textbook's proportions.
-pub fn tapped(sketch: Str, dot: Int = 100) -> List<Tone> {
-  Fist { dot, dash: 3 * dot, inside: dot, letter: 3 * dot, word: 7 * dot }.tap(sketch)
+// The hand that the next three functions send with.
+fn textbook(dot: Int) -> Fist {
+  Fist { dot, dash: 3 * dot, inside: dot, letter: 3 * dot, word: 7 * dot }
 }
 
-// Words with dots of 100 ms, and these gaps between them.
+// Letters or words with nothing wrong. A test that plants a fault begins with these.
+pub fn perfect(text: Str, dot: Int = 100) -> List<Tone> { textbook(dot).send(text) }
+
+// For a test that's about the strokes, which needn't spell anything.
+pub fn tapped(sketch: Str, dot: Int = 100) -> List<Tone> { textbook(dot).tap(sketch) }
+
+// For a test that's about the gaps between words, which gives each of them.
 pub fn spaced(text: Str, word_gaps: [Int], letter_gap: Int = 300) -> List<Tone> {
-  var tones = List<Tone>()
-  for i, word in groups(text) {
-    var own = Fist(100, 300, 100, letter_gap).tap(sketch_of(word))
-    if i > 0 { own[0].gap = word_gaps[i - 1] }
-    tones += own
+  var tones = Fist { ..textbook(100), letter: letter_gap }.send(text), at = 0
+  for i, gap in word_gaps {
+    at += morse.count_marks(groups(text)[i])
+    tones[at].gap = gap
   }
 
   tones

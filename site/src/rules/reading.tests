@@ -1,4 +1,4 @@
-import ./helpers { HumanDot, sketch_of, tapped, wobbled }
+import ./helpers { HumanDot, perfect, tapped, wobbled }
 import ./timing { Speed }
 
 fn decoded(tones: [Tone], expected: Dot = 120) -> Text {
@@ -35,7 +35,7 @@ test "a long think and a leaned-on key don't change the speed" {
 
 test "an unsteady hand is read right" (a: Letter, b: Letter, c: Letter, dot: HumanDot, seed: u32) {
   sent = [a, Letter.k, b, c]
-  expect decoded(wobbled(tapped(sketch_of(sent), dot: dot), seed)) == morse.spell(sent)
+  expect decoded(wobbled(perfect(morse.spell(sent), dot: dot), seed)) == morse.spell(sent)
 }
 
 test "whatever the page plays reads back" (group: List<Letter>, speed: Speed) {

@@ -1,7 +1,7 @@
 import random
 import ./helpers {
-  Fist, HumanDot, any_round, letters, review_words, sketch_of, spaced, steady_fist, tapped, text_of,
-  wobbled,
+  Fist, HumanDot, any_round, letters, perfect, review_words, sketch_of, spaced, steady_fist, tapped,
+  text_of, wobbled,
 }
 
 fn reviewed(meant: Str, sketch: Str) -> Review { review(letters(meant), tapped(sketch)) }
@@ -57,7 +57,7 @@ test "a wrong letter isn't a timing fault" {
 }
 
 test "an unsteady hand is clean" (a: Letter, b: Letter, c: Letter, dot: HumanDot, seed: u32) {
-  sent = review([a, b, c], wobbled(tapped(sketch_of([a, b, c]), dot: dot), seed))
+  sent = review([a, b, c], wobbled(perfect(morse.spell([a, b, c]), dot: dot), seed))
   expect sent.is_clean()
   expect (sent.dot - dot).abs() <= dot / 5 + 1
 }
@@ -69,7 +69,7 @@ test "one planted fault is found, and nothing else is" (
   in_gap: Bool,
 ) {
   meant = [a, Letter.k, b]
-  var tones = tapped(sketch_of(meant))
+  var tones = perfect(morse.spell(meant))
   at = 1 + Int(place) % (tones.size - 1)
 
   // This turns one dot into three, and three into one.
@@ -98,7 +98,7 @@ test "any tapping is shared out whole, and is clean just when it reads as meant"
 test "a perfect sending of any two letters is clean, and has exactly its own speed" {
   (first, dot) = (Letter.all[each(0..36)], each(40, 113, 300))
   for second in Letter.all {
-    sent = review([first, second], tapped(sketch_of([first, second]), dot: dot))
+    sent = review([first, second], perfect(morse.spell([first, second]), dot: dot))
     expect sent.is_clean() and sent.dot == dot
   }
 }
@@ -109,11 +109,11 @@ test "in a full round at any speed, a fault starts at exactly two dots" (
   place: u8,
   in_gap: Bool,
 ) {
-  perfect = tapped(sketch_of(meant), dot: dot)
-  at = 1 + Int(place) % (perfect.size - 1)
-  should_be_long = (if in_gap { perfect[at].gap } else { perfect[at].length }) > dot
+  ideal = perfect(morse.spell(meant), dot: dot)
+  at = 1 + Int(place) % (ideal.size - 1)
+  should_be_long = (if in_gap { ideal[at].gap } else { ideal[at].length }) > dot
   for ms in [2 * dot - 1, 2 * dot] {
-    var tones = copy perfect
+    var tones = copy ideal
     if in_gap { tones[at].gap = ms } else { tones[at].length = ms }
     sent = review(meant, tones)
     expect sent.dot == dot
@@ -186,9 +186,9 @@ test "a habit in one part of her sending moves neither her speed nor the blame" 
 
     tones = fist.tap(sketch)
     var due = List<(Int, Bool)>()
-    for at, perfect in tapped(sketch, dot: dot) {
-      if (tones[at].gap >= 2 * dot) != (perfect.gap > dot) { due.push((at, true)) }
-      if (tones[at].length >= 2 * dot) != (perfect.length > dot) { due.push((at, false)) }
+    for at, ideal in tapped(sketch, dot: dot) {
+      if (tones[at].gap >= 2 * dot) != (ideal.gap > dot) { due.push((at, true)) }
+      if (tones[at].length >= 2 * dot) != (ideal.length > dot) { due.push((at, false)) }
     }
 
     sent = review(meant, tones)
@@ -214,7 +214,7 @@ test "perfect timing is never flagged, whatever she leaves out and wherever she 
     if not is_skipped[i] { sent.push(letter) }
   }
 
-  tones = tapped(sketch_of(sent), dot: dot)
+  tones = perfect(morse.spell(sent), dot: dot)
   for count in 1..=tones.size {
     // Tones of one length may be a bad try at a letter that she skipped, as S is a split O.
     if sent != meant and tones[..count].all(tone => tone.length == tones[0].length) { continue }
@@ -225,9 +225,9 @@ test "perfect timing is never flagged, whatever she leaves out and wherever she 
 test "a steady hand that's sending the round is read right after every tone" (seed: u32) {
   var rng = random.new(seed)
   (meant, fist) = (drawn_round(seed), steady_fist(edit rng))
-  (tones, perfect) = (fist.tap(sketch_of(meant)), tapped(sketch_of(meant)))
+  (tones, ideal) = (fist.tap(sketch_of(meant)), perfect(morse.spell(meant)))
   for count in 1..=tones.size {
-    so_far = reading.text_of(reading.runs(perfect[..count], 100))
+    so_far = reading.text_of(reading.runs(ideal[..count], 100))
     expect review(meant, tones[..count]).read_as() == so_far
   }
 }
@@ -242,7 +242,7 @@ fn begun(sent: Review) -> Text {
 }
 
 test "stopping after a mistimed letter flags that letter, and none that she never began" {
-  var mk = spaced("MK", []), me_u = spaced("ME U", [700]), k = spaced("K", [])
+  var mk = perfect("MK"), me_u = perfect("ME U"), k = perfect("K")
   mk[3].length = 230
   me_u[4].length = 230
   k[2].gap = 250
@@ -333,7 +333,7 @@ test "a steady hand with open gaps that skips a letter isn't taken to have stopp
 
 test "two letters in the wrong order are wrong, and aren't flagged" {
   (meant, sent, wrong) = each(("MSRES", "MSERS", "RE"), ("NFTKEN", "FNTKEN", "NF"))
-  found = review(letters(meant), spaced(sent, []))
+  found = review(letters(meant), perfect(sent))
   expect found.faults().is_empty() and found.wrong().map(it => it.letter) == letters(wrong)
   expect found.read_as() == sent and found.dot == 100
 }
@@ -379,7 +379,7 @@ test "that goes for every two letters, at either end of a round and of a steady 
 }
 
 test "a timing fault elsewhere doesn't hide a swap" {
-  var tones = spaced("FNTKEN", [])
+  var tones = perfect("FNTKEN")
   tones[8].length = each(230, 300)
   sent = review(letters("NFTKEN"), tones)
   expect sent.faulty_rhythms() == [:long_dot(:k)] and sent.wrong().map(it => it.letter) == [:n, :f]

@@ -1,5 +1,5 @@
 import random
-import ./helpers { Fist, HumanDot, groups, letters, review_words, spaced }
+import ./helpers { Fist, HumanDot, groups, letters, perfect, review_words, spaced }
 import ./morse
 import ./timing { Tone }
 import ./words
@@ -27,7 +27,7 @@ test "it also needs one and a half of her gaps between letters" {
 }
 
 test "one long wait inside a word doesn't move her usual gap" {
-  var tones = spaced(round, [700, 700])
+  var tones = perfect(round)
   tones[11].gap = 2000
   expect review_words(round, tones).is_clean()
 }
@@ -39,7 +39,7 @@ test "of two gaps in the middle, the shorter is her usual one" {
 }
 
 test "a gap beside a wrong or missing letter isn't judged at all" {
-  expect flagged(spaced("USE SEEM", [700])).is_empty()
+  expect flagged(perfect("USE SEEM")).is_empty()
   expect flagged(spaced(each("USE SEEM HURE", "USE SEEM URE"), [700, each(100, 300)])).is_empty()
 }
 
@@ -57,13 +57,12 @@ test "a gap between words doesn't stand in for one between letters, in measuring
 
 test "a letter that's left out at a word's edge doesn't move the gap" {
   sent = each("SEE MU US", "SE EMU US")
-  expect review_words("SEE EMU US", spaced(sent, [700, 700])).faults().is_empty()
+  expect review_words("SEE EMU US", perfect(sent)).faults().is_empty()
 }
 
 test "a word that's left out is missed whole" {
   (sent, missed) = each(("USE SURE", "SEEM"), ("SEEM SURE", "USE"), ("USE SEEM", "SURE"))
-  expect morse.spell(review_words(round, spaced(sent, [700])).wrong().map(it => it.letter))
-    == missed
+  expect morse.spell(review_words(round, perfect(sent)).wrong().map(it => it.letter)) == missed
 }
 
 // Words from few letters are the most alike.
@@ -127,8 +126,8 @@ test "well spaced words are never flagged, whichever letter she leaves out or wh
 test "a try reads with a space at each gap between words that's long enough" {
   expect review_words(round, spaced(round, [700, 500])).read_as() == round
   expect review_words(round, spaced(round, [700, 499])).read_as() == "USE SEEMSURE"
-  expect review_words(round, spaced("USE SURE", [700])).read_as() == "USE SURE"
-  expect review_words(round, spaced("USEE KEEM SUR", [700, 700])).read_as() == "USEE KEEM SUR"
+  expect review_words(round, perfect("USE SURE")).read_as() == "USE SURE"
+  expect review_words(round, perfect("USEE KEEM SUR")).read_as() == "USEE KEEM SUR"
 }
 
 test "a flag names the words on either side of it" {
@@ -143,6 +142,6 @@ test "a wrong or an extra letter moves no gap between words" (seed: u32, letter:
   at = rng.below(text.size)
   rest = if text[at] != ' ' and rng.chance(0.5) { text[at + 1..] } else { text[at..] }
   sent = text[..at] + letter.symbol + rest
-  review = review_words(text, spaced(sent, [700, 700]))
+  review = review_words(text, perfect(sent))
   expect review.short_gaps.is_empty() and review.read_as() == sent
 }

@@ -1,4 +1,4 @@
-import ./helpers { round_of, spaced, tapped }
+import ./helpers { perfect, round_of, spaced, tapped }
 
 test "ink and labels are placed in dots, at any speed" {
   dot = each(50, 200)
@@ -22,39 +22,39 @@ fn lines_of(strip: Strip) -> Text {
     .join("|")
 }
 
-fn tape_of(sent: Str, word_gaps: [Int], letter_gap: Int = 300) -> Strip {
-  (drill, tones) = (round_of("USE SEEM SURE"), spaced(sent, word_gaps, letter_gap: letter_gap))
+fn tape_of(tones: [Tone]) -> Strip {
+  drill = round_of("USE SEEM SURE")
   inked(drill, drill.review(tones), tones, 100)
 }
 
 test "a perfect sending of words is inked just as its model, seven dots apart" {
-  perfect = model(round_of("USE SEEM SURE"))
-  expect lines_of(perfect) == "USE|/SEEM|/SURE"
-  expect perfect.lines.map(line => line.width()) == [19.0, 30.0, 36.0]
-  expect tape_of("USE SEEM SURE", [700, 700]) == perfect
+  ideal = model(round_of("USE SEEM SURE"))
+  expect lines_of(ideal) == "USE|/SEEM|/SURE"
+  expect ideal.lines.map(line => line.width()) == [19.0, 30.0, 36.0]
+  expect tape_of(perfect("USE SEEM SURE")) == ideal
 }
 
 test "slow letters don't look as far apart as words, and a short gap is no space" {
-  strip = tape_of("USE SEEM SURE", [1400, 1500], letter_gap: 1000)
+  strip = tape_of(spaced("USE SEEM SURE", [1400, 1500], letter_gap: 1000))
   expect lines_of(strip) == "USE|SEEM|/SURE"
   expect [3, 7, 14].map(at => strip.strokes[at].gap.width()) == [4.0, 4.0, 7.0]
 }
 
 test "a word that's left out or not reached has an empty line" {
-  expect lines_of(tape_of("USE SURE", [700])) == "USE||/SURE"
-  expect lines_of(tape_of("US", [])) == "US||"
+  expect lines_of(tape_of(perfect("USE SURE"))) == "USE||/SURE"
+  expect lines_of(tape_of(perfect("US"))) == "US||"
 }
 
 test "every tone is inked on its own word's line, from the moment that the key goes down" {
   text = each("USE SEEM SURE", "SEE SEEM SEES", "SEE SEEM SEEMS", "QUICK JQ0YJQ HI")
   (drill, tones) = (round_of(text), spaced(text, [1500, 1500], letter_gap: each(300, 1000)))
-  perfect = model(drill)
+  ideal = model(drill)
   for count in 1..=tones.size {
     for reviewed in [count - 1, count] {
       strip = inked(drill, drill.review(tones[..reviewed]), tones[..count], 100)
       expect every i in 0..count {
         strip.lines.find_where(it => it.holds(strip.strokes[i].ink.from))
-          == perfect.lines.find_where(it => it.holds(perfect.strokes[i].ink.from))
+          == ideal.lines.find_where(it => it.holds(ideal.strokes[i].ink.from))
       }
     }
   }

@@ -1,9 +1,9 @@
 import test_tabs { BrowserTab, css, wait }
 import ../operator {
   FakeSpeaker, answer, copy_first, heard, heard_words, last_tones, open_as, open_with_first_group,
-  perfect, send,
+  send,
 }
-import ../rules/helpers { learner, spaced, tapped, word_learner }
+import ../rules/helpers { learner, perfect, spaced, tapped, word_learner }
 import ../rules/progress { Progress }
 import ../rules/timing
 import ../speaker { Speaker }

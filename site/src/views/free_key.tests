@@ -1,6 +1,6 @@
 import test_tabs { css, open_tab, wait }
-import ../operator { FakeSpeaker, copy_first, perfect, send }
-import ../rules/helpers { Fist }
+import ../operator { FakeSpeaker, copy_first, send }
+import ../rules/helpers { Fist, perfect }
 import ../speaker { Speaker }
 
 with test_tabs, Speaker = FakeSpeaker {}

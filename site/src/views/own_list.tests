@@ -1,7 +1,7 @@
 import json
 import test_tabs { BrowserTab, css, open_blank_tab, open_tab }
 import ../operator { FakeSpeaker, answer, heard_words, open_as, send }
-import ../rules/helpers { own_list, spaced, word_learner }
+import ../rules/helpers { own_list, perfect, word_learner }
 import ../speaker { Speaker }
 
 with test_tabs, Speaker = FakeSpeaker {}
@@ -177,7 +177,7 @@ test "her call sign is copied and sent like any other" {
   reach_round_with(tab, "JQ0YJQ")
   text = heard_words().join(" ")
   answer(tab, text)
-  send(tab, spaced(text, [700, 700]))
+  send(tab, perfect(text))
   tab.press("enter")
   expect tab.is_visible("You copied 3 of 3") and tab.is_visible("Sent cleanly")
 }

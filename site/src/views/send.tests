@@ -1,7 +1,9 @@
 import random
 import test_tabs { BrowserTab, css, open_tab, wait }
-import ../operator { FakeSpeaker, answer, copy_first, heard, heard_words, open_as, perfect, send }
-import ../rules/helpers { Fist, groups, learner, letters, spaced, tapped, wobbled, word_learner }
+import ../operator { FakeSpeaker, answer, copy_first, heard, heard_words, open_as, send }
+import ../rules/helpers {
+  Fist, groups, learner, letters, perfect, spaced, tapped, wobbled, word_learner,
+}
 import ../rules/word_copying
 import ../speaker { Speaker }
 import ../rules/progress { Mode, Progress }
@@ -246,7 +248,7 @@ test "on a phone the longest round's tapes are readable, and the key stays under
   set_time_limit(180s)
   tab = open_as(with_long_words())
   tab.resize(360, 740)
-  tones = spaced(reach_longest_round(tab), [700, 700])
+  tones = perfect(reach_longest_round(tab))
   drop = tab.bounding_box("Morse key").y - tab.bounding_box(css(".tapes")).y
   send(tab, tones)
   key = tab.bounding_box("Morse key")
@@ -284,7 +286,7 @@ test "on a phone, her marks and the key are both in view once her words are chec
   }
 
   key = tab.bounding_box("Morse key")
-  for tone in spaced("KNEE MUSE EARN", [700, 700]) {
+  for tone in perfect("KNEE MUSE EARN") {
     send(tab, [tone])
     expect tab.bounding_box("Morse key") == key
   }

@@ -1,8 +1,8 @@
 import json
 import test_tabs { BrowserTab, css, open_tab }
-import ../operator { FakeSpeaker, answer, copy_first, heard, heard_words, open_as, perfect, send }
+import ../operator { FakeSpeaker, answer, copy_first, heard, heard_words, open_as, send }
 import ../rules/copying
-import ../rules/helpers { groups, learner, letters, tapped, word_learner }
+import ../rules/helpers { groups, learner, letters, perfect, tapped, word_learner }
 import ../rules/sending
 import ../rules/word_copying
 import ../speaker { Speaker }
