@@ -1,8 +1,7 @@
 import ./copying
 import ./helpers {
-  groups, learner, letters, own_list, perfect, review_words, spaced, tapped, word_learner,
+  learner, letters, miss, own_list, perfect, review_words, spaced, tapped, word_learner,
 }
-import ./word_copying
 
 fn spelled(learned: Progress, seed: Int) -> Text {
   var rng = random.new(seed)
@@ -101,10 +100,6 @@ test "a new letter comes in a group before any more words" {
   expect rounds(learned).all(round => round.size == 3)
 }
 
-fn miss(edit learned: Progress, text: Str) {
-  learned.record_words(word_copying.mark(groups(text), "? ".repeat(groups(text).size)))
-}
-
 fn fuse(edit learned: Progress, text: Str) {
   meant = letters("K{text}K")
   var tones = perfect(morse.spell(meant))
@@ -123,7 +118,7 @@ test "each word round has one of her latest three missed words" {
 }
 
 // No word has KK or QZ, and only a call sign can have a digit.
-test "it also has a word with one of her latest three rhythms, if her letters allow one" {
+test "a word round has a word with one of her latest three rhythms, if her letters allow one" {
   (count, fused, due) = each(
     (6, "RU", "RU"),
     (6, "EM", "EM"),

@@ -1,15 +1,11 @@
 import random
 import ./copying
-import ./helpers { learner, letters }
+import ./helpers { learner, letters, pairs_of }
 
 fn after_copies(copies: [(Str, Str)]) -> Ear {
   var ear = Ear()
   for (played, typed) in copies { ear.record(copying.mark(letters(played), typed)) }
   ear
-}
-
-fn pairs_of(ear: Ear) -> List<Text> {
-  ear.pairs.map(it => "{it.what.earlier.symbol}{it.what.later.symbol} {it.passes_left}")
 }
 
 const eight_each = ("KKKKKKKKMMMMMMMM", "KKKKKKKKMMMMMMMM")
@@ -34,28 +30,27 @@ test "an old letter that slips holds back the next one" {
 test "a confusion costs the letter that was played, and makes one pair either way round" {
   ear = after_copies([("KM", "MM")])
   expect (ear.score(:k).missed, ear.score(:m).missed) == (1, 0)
-  expect pairs_of(after_copies([("KM", "MK")])) == ["KM 3"]
+  expect pairs_of(after_copies([("KM", "MK")])) == "KM 3"
 }
 
 test "a hole, or a letter that she hasn't met, makes no pair" {
-  expect pairs_of(after_copies([("KM", "?Q")])).is_empty()
+  expect pairs_of(after_copies([("KM", "?Q")])) == ""
 }
 
 test "a pair passes only when both of its letters are played and right" {
-  expect pairs_of(after_copies([("K", "M"), ("KK", "KK"), ("KMM", "KM?")])) == ["KM 3"]
-  expect pairs_of(after_copies([("K", "M"), ("KM", "KM")])) == ["KM 2"]
+  expect pairs_of(after_copies([("K", "M"), ("KK", "KK"), ("KMM", "KM?")])) == "KM 3"
+  expect pairs_of(after_copies([("K", "M"), ("KM", "KM")])) == "KM 2"
 }
 
 const both_right = ("KMMK", "KMMK")
 
 test "a miss starts a pair's count again" {
   missed = ("KMMK", each("????", "KMM?", "KQMK", "KMK"))
-  expect pairs_of(after_copies([("M", "K"), both_right, both_right, missed, both_right]))
-    == ["KM 2"]
+  expect pairs_of(after_copies([("M", "K"), both_right, both_right, missed, both_right])) == "KM 2"
 }
 
 test "a miss in a group that lacks one of the two leaves the count alone" {
-  expect pairs_of(after_copies([("M", "K"), both_right, both_right, ("KKKK", "????")])) == ["KM 1"]
+  expect pairs_of(after_copies([("M", "K"), both_right, both_right, ("KKKK", "????")])) == "KM 1"
 }
 
 // Works the list out from all of her copies, newest first, and keeps no count.
@@ -95,7 +90,7 @@ test "pairs are listed by their latest confusion, until three groups running are
 
     ear.record(group)
     history.push(group)
-    expect pairs_of(ear) == pairs_from(history)
+    expect pairs_of(ear) == pairs_from(history).join(", ")
   }
 }
 
@@ -118,5 +113,5 @@ test "a short answer pairs two letters only if it leaves no doubt" {
   var ear = learner(6).ear
   hearings = copying.mark(letters(played), typed)
   ear.record(hearings)
-  expect copying.count_right(hearings) == right and pairs_of(ear).join(", ") == pairs
+  expect copying.count_right(hearings) == right and pairs_of(ear) == pairs
 }

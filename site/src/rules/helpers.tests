@@ -2,10 +2,12 @@ import random { Rng }
 import ./morse { Group, Letter }
 import ./copying { Hearing }
 import ./drill { Drill }
+import ./ear { Ear }
 import ./own_words { OwnWords }
 import ./progress { Progress }
 import ./sending { Review }
 import ./timing { Tone }
+import ./word_copying
 import ./words
 
 pub fn letters(text: Str) -> List<Letter> {
@@ -66,17 +68,28 @@ pub fn spaced(text: Str, word_gaps: [Int], letter_gap: Int = 300) -> List<Tone> 
 
 pub fn round_of(text: Str) -> Drill { Drill { mode: :words, groups: groups(text), focus: :mixed } }
 
-// A group or three words. Those from few letters are the most alike.
-pub fn any_round(edit rng: Rng) -> Drill {
-  if rng.chance(0.5) {
-    known = [2, 6, 16, 36][rng.below(4)]
-    group = List.filled_by(rng.between(4, 6), _ => Letter.all[rng.below(known)])
-    return Drill { mode: :groups, groups: [group], focus: :mixed }
-  }
+// Each of these three draws a round. Those from few letters are the most alike.
+fn any_group_round(edit rng: Rng) -> Drill {
+  known = [2, 6, 16, 36][rng.below(4)]
+  group = List.filled_by(rng.between(4, 6), _ => Letter.all[rng.below(known)])
+  Drill { mode: :groups, groups: [group], focus: :mixed }
+}
 
+pub fn any_word_round(edit rng: Rng) -> Drill {
   known = [6, 13, 26][rng.below(3)]
   usable = words.all.filter(word => word.all(letter => Int(letter) < known))
   round_of(rng.sample(usable, 3).map(word => morse.spell(word)).join(" "))
+}
+
+pub fn any_round(edit rng: Rng) -> Drill {
+  if rng.chance(0.5) { any_group_round(edit rng) } else { any_word_round(edit rng) }
+}
+
+// A group from a handful of letters, which often leans heavily to dots or to dashes.
+pub fn lopsided_group(seed: u32) -> Group {
+  var rng = random.new(seed)
+  choices = rng.sample(Letter.all, rng.between(1, 6))
+  List.filled_by(rng.between(4, 6), _ => choices[rng.below(choices.size)])
 }
 
 pub fn text_of(drill: Drill) -> Text { drill.groups.map(group => morse.spell(group)).join(" ") }
@@ -147,6 +160,18 @@ pub fn word_learner(letter_count: Int) -> Progress {
   var learned = learner(letter_count)
   learned.choose(:words)
   learned
+}
+
+// Records a word round in which she missed every one of these words.
+pub fn miss(edit learned: Progress, text: Str) {
+  learned.record_words(word_copying.mark(groups(text), "? ".repeat(groups(text).size)))
+}
+
+// Her pairs and the groups that each has to go, as in "KM 3, US 2".
+pub fn pairs_of(heard: Ear) -> Text {
+  heard.pairs
+    .map(it => "{it.what.earlier.symbol}{it.what.later.symbol} {it.passes_left}")
+    .join(", ")
 }
 
 pub fn own_list(text: Str) -> OwnWords {

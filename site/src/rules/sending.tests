@@ -1,7 +1,7 @@
 import random
 import ./helpers {
-  Fist, HumanDot, any_round, letters, perfect, review_words, sketch_of, spaced, steady_fist, tapped,
-  text_of, wobbled,
+  Fist, HumanDot, any_round, letters, lopsided_group, perfect, review_words, sketch_of, spaced,
+  steady_fist, tapped, text_of, wobbled,
 }
 
 fn reviewed(meant: Str, sketch: Str) -> Review { review(letters(meant), tapped(sketch)) }
@@ -158,19 +158,12 @@ type Part = dots | dashes | inner_gaps | letter_gaps
 // From half a dot to six dots.
 type Tenths = Int where 5 <= it <= 60
 
-// Rounds of few letters often lean heavily to dots or to dashes.
-fn drawn_round(seed: u32) -> List<Letter> {
-  var rng = random.new(seed)
-  choices = rng.sample(Letter.all, rng.between(1, 6))
-  List.filled_by(rng.between(4, 6), _ => choices[rng.below(choices.size)])
-}
-
 test "a habit in one part of her sending moves neither her speed nor the blame" (
   seed: u32,
   dot: HumanDot,
   tenths: Tenths,
 ) {
-  (meant, habit) = (drawn_round(seed), dot * tenths / 10)
+  (meant, habit) = (lopsided_group(seed), dot * tenths / 10)
   sketch = sketch_of(meant)
   for part in Part.all {
     // Tones of one kind are her only sign of speed, so a habit in them may be just another speed.
@@ -208,7 +201,7 @@ test "perfect timing is never flagged, whatever she leaves out and wherever she 
   dot: HumanDot,
   is_skipped: [Bool; 6],
 ) {
-  meant = drawn_round(seed)
+  meant = lopsided_group(seed)
   var sent = List<Letter>()
   for i, letter in meant {
     if not is_skipped[i] { sent.push(letter) }
@@ -224,7 +217,7 @@ test "perfect timing is never flagged, whatever she leaves out and wherever she 
 
 test "a steady hand that's sending the round is read right after every tone" (seed: u32) {
   var rng = random.new(seed)
-  (meant, fist) = (drawn_round(seed), steady_fist(edit rng))
+  (meant, fist) = (lopsided_group(seed), steady_fist(edit rng))
   (tones, ideal) = (fist.tap(sketch_of(meant)), perfect(morse.spell(meant)))
   for count in 1..=tones.size {
     so_far = reading.text_of(reading.runs(ideal[..count], 100))
@@ -338,7 +331,7 @@ test "two letters in the wrong order are wrong, and aren't flagged" {
   expect found.read_as() == sent and found.dot == 100
 }
 
-test "the same two letters in order, with a short gap, are still fused" {
+test "two letters in the right order, with a short gap, are fused and not swapped" {
   sent = reviewed("MSRES", "-- ... .-.. ...")
   expect sent.faults() == [Fault { rhythm: :fused(:r, :e), at: 8, ms: 100 }] and not sent.has_slip()
 }
@@ -365,7 +358,7 @@ test "a steady hand's swap of any two neighbors makes just those two wrong, with
   }
 }
 
-test "that goes for every two letters, at either end of a round and of a steady hand's range" {
+test "a swap of every two letters, at either end of a round, is wrong and has no flag" {
   first = Letter.all[each(0..36)]
   for second in Letter.all.filter(it => is_plain_swap(first, it)) {
     for fist in [Fist(100, 300, 100, 300), Fist(40, 160, 20, 200), Fist(300, 900, 525, 900)] {

@@ -1,8 +1,9 @@
 import random
-import ./helpers { Fist, HumanDot, groups, letters, perfect, review_words, spaced }
+import ./helpers {
+  Fist, HumanDot, any_word_round, groups, letters, perfect, review_words, spaced, text_of,
+}
 import ./morse
 import ./timing { Tone }
-import ./words
 
 // SEEM begins at its tone 7, and SURE at 14.
 const round = "USE SEEM SURE"
@@ -21,7 +22,7 @@ test "a gap between words needs five dots, and is never fused letters" {
   expect not review_words(round, spaced(round, [700, gap])).is_clean()
 }
 
-test "it also needs one and a half of her gaps between letters" {
+test "a gap between words needs one and a half of her gaps between letters" {
   expect review_words(round, spaced(round, [1500, 1500], letter_gap: 1000)).is_clean()
   expect flagged(spaced(round, [1400, 1500], letter_gap: 1000)) == [(7, 1400)]
 }
@@ -65,19 +66,12 @@ test "a word that's left out is missed whole" {
   expect morse.spell(review_words(round, perfect(sent)).wrong().map(it => it.letter)) == missed
 }
 
-// Words from few letters are the most alike.
-fn drawn_round(edit rng: random.Rng) -> Text {
-  known = [6, 13, 26][rng.below(3)]
-  usable = words.all.filter(word => word.all(letter => Int(letter) < known))
-  rng.sample(usable, 3).map(word => morse.spell(word)).join(" ")
-}
-
 test "whatever her gaps, just those between words that are too short are flagged" (
   seed: u32,
   dot: HumanDot,
 ) {
   var rng = random.new(seed), tones = List<Tone>(), inside = List<Int>(), between = List<Int>()
-  (text, widest) = (drawn_round(edit rng), rng.between(3, 12) * dot)
+  (text, widest) = (text_of(any_word_round(edit rng)), rng.between(3, 12) * dot)
   for w, word in groups(text) {
     for l, letter in word {
       var own = helpers.tapped(letter.code, dot: dot)
@@ -110,7 +104,7 @@ test "well spaced words are never flagged, whichever letter she leaves out or wh
   seed: u32,
 ) {
   var rng = random.new(seed)
-  text = drawn_round(edit rng)
+  text = text_of(any_word_round(edit rng))
   (letter, word) = [(300, 500), (300, 700), (1000, 1500)][rng.below(3)]
   fist = Fist { dot: 100, dash: 300, inside: 100, letter, word }
   skipped = rng.below(text.size)
@@ -138,7 +132,7 @@ test "a flag names the words on either side of it" {
 
 test "a wrong or an extra letter moves no gap between words" (seed: u32, letter: morse.Letter) {
   var rng = random.new(seed)
-  text = drawn_round(edit rng)
+  text = text_of(any_word_round(edit rng))
   at = rng.below(text.size)
   rest = if text[at] != ' ' and rng.chance(0.5) { text[at + 1..] } else { text[at..] }
   sent = text[..at] + letter.symbol + rest

@@ -1,6 +1,6 @@
 import json
 import random
-import ./helpers { groups, learner, letters }
+import ./helpers { groups, learner, letters, pairs_of }
 import ./progress { Progress }
 
 const round = "USE SEEM SURE"
@@ -8,12 +8,6 @@ const round = "USE SEEM SURE"
 fn after_copies(take learned: Progress, copies: [(Str, Str)]) -> Progress {
   for (played, typed) in copies { learned.record_words(mark(groups(played), typed)) }
   learned
-}
-
-fn pairs_of(learned: Progress) -> Text {
-  learned.ear.pairs
-    .map(it => "{it.what.earlier.symbol}{it.what.later.symbol} {it.passes_left}")
-    .join(", ")
 }
 
 fn missed_by(learned: Progress) -> Text {
@@ -34,7 +28,7 @@ test "right words change no score, bring no letter and take nothing off a pair" 
   before = nearly_at_n()
   expect before.ear.unreliable() == [:s] and before.ear.score(:s).points() == 8
   after = after_copies(before, [(round, "use  seem sure")])
-  expect after.ear == before.ear and pairs_of(after) == "US 2"
+  expect after.ear == before.ear and pairs_of(after.ear) == "US 2"
   expect after.words == WordRecord { words: Count { heard: 3, right: 3 } }
 }
 
@@ -48,7 +42,7 @@ test "a word is right only if it's exact, and pairs letters only by its one wron
     (" SEEM USE\tSURE ", 1, "", "USE 3, SEEM 3"),
   )
   after = after_copies(learner(6), [(round, typed)])
-  expect (after.words.words.right, pairs_of(after), missed_by(after)) == (right, pairs, missed)
+  expect (after.words.words.right, pairs_of(after.ear), missed_by(after)) == (right, pairs, missed)
 }
 
 test "only a pair's own confusion starts its count again" {
@@ -58,7 +52,7 @@ test "only a pair's own confusion starts its count again" {
     ("USE SEEK SURE", "KM 3, US 2"),
     ("USE UEEM SURE", "US 3"),
   )
-  expect pairs_of(after_copies(nearly_at_n(), [(round, typed)])) == pairs
+  expect pairs_of(after_copies(nearly_at_n(), [(round, typed)]).ear) == pairs
 }
 
 test "an answer that isn't three words isn't marked" {
@@ -82,7 +76,7 @@ test "a missed word leaves after three later rounds running in which it's right"
 
 test "a call sign is counted apart, and can pair letters, but is never listed" {
   after = after_copies(learner(27), [("CQ K5AB DE", "CQ KHAB ?"), ("W5XY TU ES", "w5xy tu ?")])
-  expect pairs_of(after) == "H5 3" and missed_by(after) == "ES 3, DE 3"
+  expect pairs_of(after.ear) == "H5 3" and missed_by(after) == "ES 3, DE 3"
   expect after.words.words == Count { heard: 4, right: 2 }
   expect after.words.call_signs == Count { heard: 2, right: 1 }
 }
@@ -118,7 +112,7 @@ test "missed words are listed by their latest miss, until three copies running a
 
 test "her own words and call sign are marked, paired, listed and counted like any others" {
   after = after_copies(learner(36), [("ANNA W1AW SUN", "ANNE W1AM SUN")])
-  expect (pairs_of(after), missed_by(after)) == ("EA 3, MW 3", "ANNA 3")
+  expect (pairs_of(after.ear), missed_by(after)) == ("EA 3, MW 3", "ANNA 3")
   expect after.words.words == Count { heard: 2, right: 1 }
   expect after.words.call_signs == Count { heard: 1, right: 0 }
 }

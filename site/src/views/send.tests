@@ -2,9 +2,8 @@ import random
 import test_tabs { BrowserTab, css, open_tab, wait }
 import ../operator { FakeSpeaker, answer, copy_first, heard, heard_words, open_as, send }
 import ../rules/helpers {
-  Fist, groups, learner, letters, perfect, spaced, tapped, wobbled, word_learner,
+  Fist, learner, letters, miss, perfect, spaced, tapped, wobbled, word_learner,
 }
-import ../rules/word_copying
 import ../speaker { Speaker }
 import ../rules/progress { Mode, Progress }
 import ../rules/sending
@@ -220,7 +219,7 @@ fn reach_longest_round(tab: BrowserTab) -> Text {
 // Every round then has HOBBY, ENJOY and a call sign.
 fn with_long_words() -> Progress {
   var learned = word_learner(36)
-  learned.record_words(word_copying.mark(groups("HOBBY"), "?"))
+  miss(edit learned, "HOBBY")
   learned.record_sending(sending.review(letters("NJ"), tapped("-..---")), [])
   learned
 }

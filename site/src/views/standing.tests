@@ -2,9 +2,8 @@ import json
 import test_tabs { BrowserTab, css, open_tab }
 import ../operator { FakeSpeaker, answer, copy_first, heard, heard_words, open_as, send }
 import ../rules/copying
-import ../rules/helpers { groups, learner, letters, perfect, tapped, word_learner }
+import ../rules/helpers { learner, letters, miss, perfect, tapped, word_learner }
 import ../rules/sending
-import ../rules/word_copying
 import ../speaker { Speaker }
 
 with test_tabs, Speaker = FakeSpeaker {}
@@ -113,12 +112,6 @@ test "two tabs add to the same scores" {
   expect other.is_visible("Hear K: {times(first + second, 'K')} of 10")
 }
 
-fn open_having_missed(text: Str) -> BrowserTab {
-  var learned = word_learner(12)
-  learned.record_words(word_copying.mark(groups(text), "? ".repeat(groups(text).size)))
-  open_as(learned)
-}
-
 // This looks at the text for screen readers too, and at the labels and tips.
 fn mentions(tab: BrowserTab, word: Str) -> Bool {
   labelled = ["aria-label", "aria-description", "title", "data-tip"].map(it => "[{it}*={word}]")
@@ -128,7 +121,9 @@ fn mentions(tab: BrowserTab, word: Str) -> Bool {
 }
 
 test "a missed word is only counted from when a word round plays until it's marked" {
-  tab = open_having_missed("PLANT")
+  var learned = word_learner(12)
+  miss(edit learned, "PLANT")
+  tab = open_as(learned)
   expect mentions(tab, "PLANT")
   tab.click("Start listening")
   played = heard_words()
@@ -151,7 +146,9 @@ test "a missed word is only counted from when a word round plays until it's mark
 }
 
 test "the count has the missed words that are waiting too" {
-  tab = open_having_missed("PLANT SUN RUN MEN")
+  var learned = word_learner(12)
+  miss(edit learned, "PLANT SUN RUN MEN")
+  tab = open_as(learned)
   expect tab.is_visible("1 more waiting")
   tab.click("Start listening")
   expect tab.texts(css("#missed-words p")) == ["4 missed words, hidden until your copy is checked."]
@@ -159,7 +156,9 @@ test "the count has the missed words that are waiting too" {
 
 test "only Groups earns new letters, which is said while Words is chosen and some are to come" {
   note = "Only Groups earns new letters."
-  tab = open_having_missed("PLANT")
+  var learned = word_learner(12)
+  miss(edit learned, "PLANT")
+  tab = open_as(learned)
   tab.click("Start listening")
   expect tab.texts(css("#outlook"))
     == ["I arrives when every letter has 9 of its last 10 right. So far W has 1. {note}"]
