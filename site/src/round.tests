@@ -185,7 +185,7 @@ test "a round that flags one rhythm still takes one off another" {
   expect counts(tab) == ["KM 3", "MK 1"]
 }
 
-test "flags beside a slip are called a best guess, and are kept only once she sends it whole" {
+test "flags beside a wrong letter are called a best guess, and kept only once she sends it whole" {
   set_time_limit(120s)
   tab = open_as(Progress())
   tab.set_frame_rate(4)

@@ -66,7 +66,7 @@ pub fn Hand.record(edit self, review: Review, earlier: [Review]) {
     }
   }
 
-  if review.has_slip() { return }
+  if review.has_wrong_letter() { return }
   @dots.push(review.dot)
   if @dots.size > speeds_kept { _ = @dots.remove(0) }
 
@@ -84,7 +84,7 @@ fn rhythms_counted(earlier: [Review]) -> List<Rhythm> {
 
   var counted = List<Rhythm>()
   for review in earlier {
-    if not review.has_slip() {
+    if not review.has_wrong_letter() {
       counted += review.faulty_rhythms() + rhythms_tried(review.attempts)
     }
   }

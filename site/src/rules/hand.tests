@@ -99,11 +99,11 @@ test "a try with a wrong letter neither restarts a count nor takes one off, nor 
 }
 
 // A try at KMMK, which may have a long dot, a fused gap, and a letter that's wrong or left out.
-data Try { dot: HumanDot, is_heavy: Bool, is_fused: Bool, slip: Slip? }
-type Slip = wrong_letter | stopping
+data Try { dot: HumanDot, is_heavy: Bool, is_fused: Bool, lapse: Lapse? }
+type Lapse = wrong_letter | stopping
 
 fn Try.review(self) -> Review {
-  sketch = match @slip {
+  sketch = match @lapse {
     none => "-.- -- -- -.-"
     some(:wrong_letter) => "-.- -- - -.-"
     some(:stopping) => "-.- --"
@@ -125,11 +125,11 @@ fn after_rounds(rounds: [List<Try>]) -> Hand {
   hand
 }
 
-test "her rhythms and speed are as if no try with a slip had been made, but each is counted" (
+test "her rhythms and speed ignore each try with a wrong or left-out letter, which still counts" (
   rounds: [List<Try>; 4],
 ) {
   hand = after_rounds(rounds)
-  without = after_rounds(rounds.map(tries => tries.filter(it => it.slip is none)))
+  without = after_rounds(rounds.map(tries => tries.filter(it => it.lapse is none)))
   expect hand.rhythms == without.rhythms and hand.dots == without.dots
 
   (tries, tally) = (rounds.sum(it => it.size), hand.tally(:k))

@@ -154,7 +154,7 @@ pub fn flag_outlasts_two_rounds(
   rounds: [List<Review>; 3],
 ) -> Bool {
   require rounds[0].any(
-    review => not review.has_slip() and review.faults().any(it => it.rhythm == rhythm)
+    review => not review.has_wrong_letter() and review.faults().any(it => it.rhythm == rhythm)
   )
   require rounds[0].all(review => review.attempts.all(it => learned.ear.knows(it.letter)))
   claim result

@@ -80,9 +80,9 @@ pub fn Review.wrong(self) -> List<Attempt> {
   @attempts.filter(attempt => attempt.verdict == :wrong)
 }
 
-// With a letter that's wrong or left out, her tones can't always say which were meant for what. The
-// flags and the speed are then a best guess.
-pub fn Review.has_slip(self) -> Bool { @attempts.any(attempt => attempt.verdict == :wrong) }
+// A letter that's left out counts as wrong too. Her tones can't then always say which were meant
+// for what, so the flags and the speed are a best guess.
+pub fn Review.has_wrong_letter(self) -> Bool { @attempts.any(attempt => attempt.verdict == :wrong) }
 
 // If no letter could be made out, the dot is only a guess.
 pub fn Review.has_speed(self) -> Bool { @attempts.any(attempt => attempt.verdict != :wrong) }
@@ -375,7 +375,7 @@ fn mistimed_marks(letter: Letter, tones: [Tone], start: Int, dot: Dot) -> List<F
     if (letter.code[i] == '.') == (tone.length >= 2 * dot) { faults.any(it => it.rhythm == rhythm) }
   }
 
-  // A hand isn't both heavy and light within one letter, so that's a slip of memory, as R for K.
+  // A hand isn't both heavy and light within one letter, so that's a wrong letter, as R for K.
   if faults.any(fault => fault.rhythm != faults[0].rhythm) { return none }
   faults
 }

@@ -308,7 +308,7 @@ test "a fault before she stops is flagged as itself, whatever letters were still
   expect sent.faults().map(it => (it.at, it.rhythm.is_in_gap())) == [(at, in_gap)]
 }
 
-test "a slip before she stops doesn't move her later tones on to letters that she never began" {
+test "a wrong letter before she stops doesn't move her later tones on to letters never begun" {
   var tones = tapped("- -.-")
   tones[2].length = each(100, 230)
   expect begun(review(letters("MKMMK"), tones)) == "MK---"
@@ -333,7 +333,8 @@ test "two letters in the wrong order are wrong, and aren't flagged" {
 
 test "two letters in the right order, with a short gap, are fused and not swapped" {
   sent = reviewed("MSRES", "-- ... .-.. ...")
-  expect sent.faults() == [Fault { rhythm: :fused(:r, :e), at: 8, ms: 100 }] and not sent.has_slip()
+  expect sent.faults() == [Fault { rhythm: :fused(:r, :e), at: 8, ms: 100 }]
+    and not sent.has_wrong_letter()
 }
 
 // With as many strokes each, or the same strokes either way, a swap is just like a timing fault.

@@ -52,7 +52,7 @@ pub view Findings(review: Review) {
     <li class="muted">
       if review.is_clean() {
         "Every dot, dash and gap was clear."
-      } else if review.has_slip() and not review.faults().is_empty() {
+      } else if review.has_wrong_letter() and not review.faults().is_empty() {
         "With a letter wrong or left out, these flags are a best guess and aren't kept. "
         "Send the round again. Your listening scores aren't touched."
       } else {
