@@ -4,6 +4,7 @@ import ./ear { Ear, Pair }
 import ./morse { Group, Letter }
 import ./own_words { OwnWords }
 import ./progress { Mode, Progress }
+import ./reviewing
 import ./sending { Review, Rhythm }
 import ./timing { Tone }
 import ./troubles
@@ -28,7 +29,7 @@ pub fn Drill.breaks(self) -> List<Int> {
 }
 
 pub fn Drill.review(self, tones: [Tone]) -> Review {
-  sending.review(@letters(), tones, breaks: @breaks())
+  reviewing.review(@letters(), tones, breaks: @breaks())
 }
 
 pub fn next(progress: Progress, own: OwnWords, edit rng: Rng) -> Drill {

@@ -1,6 +1,7 @@
 import ./copying
 import ./helpers {
-  learner, letters, miss, own_list, perfect, review_words, spaced, tapped, word_learner,
+  learner, letters, miss, own_list, perfect, review_group, review_words, spaced, tapped,
+  word_learner,
 }
 
 fn spelled(learned: Progress, seed: Int) -> Text {
@@ -23,7 +24,7 @@ test "drills grow with her letters, and use no others" (seed: u32) {
 test "a confused pair and a fused pair take turns, side by side" (seed: u32) {
   var learned = learner(9)
   learned.record_copy(copying.mark(letters("U"), "S"))
-  learned.record_sending(sending.review(letters("RN"), tapped(".-.-.")), [])
+  learned.record_sending(review_group("RN", tapped(".-.-.")), [])
 
   var texts = ""
   for _ in 0..2 {
@@ -52,7 +53,7 @@ test "the weak letter comes up most, and no letter is left out" {
 
 test "groups target the latest three rhythms other than the gap between words" {
   var learned = learner(30)
-  learned.record_sending(sending.review(letters("QZJX"), tapped("--.---...----..-")), [])
+  learned.record_sending(review_group("QZJX", tapped("--.---...----..-")), [])
   learned.record_sending(review_words("US ME", spaced("US ME", [300])), [])
   expect learned.hand.rhythms.size == 4 and learned.hand.rhythms[0].what == :word_gap
 
@@ -101,10 +102,9 @@ test "a new letter comes in a group before any more words" {
 }
 
 fn fuse(edit learned: Progress, text: Str) {
-  meant = letters("K{text}K")
-  var tones = perfect(morse.spell(meant))
-  tones[morse.count_marks(meant[..2])].gap = 100
-  learned.record_sending(sending.review(meant, tones), [])
+  var tones = perfect("K{text}K")
+  tones[perfect("K{text[..1]}").size].gap = 100
+  learned.record_sending(review_group("K{text}K", tones), [])
 }
 
 test "each word round has one of her latest three missed words" {
@@ -229,7 +229,7 @@ fn with_heavy_dots(letter: Str) -> Progress {
   var learned = word_learner(36), tones = perfect("R{letter}R")
   miss(edit learned, "PLANT")
   tones[4].length = 230
-  learned.record_sending(sending.review(letters("R{letter}R"), tones), [])
+  learned.record_sending(review_group("R{letter}R", tones), [])
   expect learned.hand.rhythms.map(it => it.what) == [:long_dot(letters(letter)[0])]
   learned
 }

@@ -1,42 +1,41 @@
 // Chooses among the ways to explain a try. The closest match to the whole round isn't always the
 // likeliest, since she may have stopped early, or sent two letters in the wrong order.
+import ./judgment { accounts_for }
+import ./measuring
 import ./morse { Letter }
 import ./reading { Dot }
 import ./sending { Fault, Review }
+import ./sharing
 import ./spacing
 import ./timing { Tone }
 
 // `counts` has how many tones each letter gets.
 pub data Explanation { dot: Dot, counts: List<Size>, has_swap: Bool = false }
 
-pub spec fn accounts_for(way: Explanation, meant: [Letter], tones: [Tone]) -> Bool {
-  way.counts.size == meant.size and way.counts.sum() == tones.size
-}
-
 pub fn likeliest(meant: [Letter], tones: [Tone], breaks: [Int]) -> Explanation {
   proved require not meant.is_empty()
-  claim accounts_for(result, meant, tones)
+  claim accounts_for(result.counts, meant, tones)
 
   // Most tries leave nothing to explain, which saves the search.
   as_meant = in_order(meant, tones, breaks)
-  so_far = sending.review_as(as_meant, meant, tones, breaks)
+  so_far = sending.judge(meant, tones, breaks, as_meant.counts, as_meant.dot)
   if so_far.is_clean() { return as_meant }
   may_have_stopped = tones.size < morse.count_marks(meant)
   if may_have_stopped and count_mistakes(so_far) == 0 { return as_meant }
 
   // The first of these wins a tie, so stopping goes before skipping.
   var ways = List<Explanation>()
-  dot = sending.measure_dot(meant, tones, breaks)
+  dot = measuring.measure_dot(meant, tones, breaks)
   if may_have_stopped {
-    counts = sending.share_out(meant, tones, breaks, dot, is_stop_free: true).counts
+    counts = sharing.up_to_stop(meant, tones, breaks, dot)
     ways = [as_meant, Explanation { dot, counts }]
   }
 
   ways += swaps(meant, tones, breaks)
-  ways.push(Explanation { dot, counts: sending.share_out(meant, tones, breaks, dot).counts })
+  ways.push(Explanation { dot, counts: sharing.closest(meant, tones, breaks, dot).0 })
 
   ways.min_by(way => {
-    sent = sending.review_as(way, meant, tones, breaks)
+    sent = sending.judge(meant, tones, breaks, way.counts, way.dot)
 
     // A swap makes two letters wrong, but it's one mistake.
     mistakes = count_mistakes(sent) - (if way.has_swap { 1 } else { 0 })
@@ -47,24 +46,17 @@ pub fn likeliest(meant: [Letter], tones: [Tone], breaks: [Int]) -> Explanation {
 // Takes each tone for the stroke that belongs in its place.
 fn in_order(order: [Letter], tones: [Tone], breaks: [Int]) -> Explanation {
   proved require not order.is_empty()
-  claim accounts_for(result, order, tones)
 
-  var counts = List<Size>(), left = tones.size
-  for done, letter in order[..order.size - 1] {
-    invariant counts.size == done and counts.sum() + left == tones.size
-
-    count = min(letter.code.size, left)
-    counts.push(count)
-    left -= count
+  Explanation {
+    dot: measuring.implied_dot(order, tones, breaks),
+    counts: sharing.in_order(order, tones),
   }
-
-  Explanation { dot: sending.implied_dot(order, tones, breaks), counts: counts + [left] }
 }
 
 // Finds two neighbors that she sent in each other's places, and well timed. If they have as many
 // strokes each, or the same strokes either way, a timing fault would look no different.
 fn swaps(meant: [Letter], tones: [Tone], breaks: [Int]) -> List<Explanation> {
-  claim every way in result { accounts_for(way, meant, tones) }
+  claim every way in result { accounts_for(way.counts, meant, tones) }
 
   var ways = List<Explanation>()
   for at in 1..meant.size {

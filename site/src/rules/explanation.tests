@@ -16,7 +16,7 @@ test "a try with all its strokes and up to three timing faults gets the closest 
   }
 
   (meant, breaks, sent) = (drill.letters(), drill.breaks(), wobbled(tones, seed))
-  dot = sending.measure_dot(meant, sent, breaks)
-  counts = sending.share_out(meant, sent, breaks, dot).counts
+  dot = measuring.measure_dot(meant, sent, breaks)
+  (counts, _) = sharing.closest(meant, sent, breaks, dot)
   expect likeliest(meant, sent, breaks) == Explanation { dot, counts }
 }

@@ -1,11 +1,9 @@
-import ./helpers { Fist, HumanDot, letters, perfect, review_words, spaced, tapped }
+import ./helpers { Fist, HumanDot, perfect, review_group, review_words, spaced, tapped }
 
 // Each sending is a round of its own.
 fn after_sending(sendings: [(Str, Str)]) -> Hand {
   var hand = Hand {}
-  for (meant, sketch) in sendings {
-    hand.record(sending.review(letters(meant), tapped(sketch)), [])
-  }
+  for (meant, sketch) in sendings { hand.record(review_group(meant, tapped(sketch)), []) }
 
   hand
 }
@@ -26,7 +24,7 @@ test "a fused pair passes only when those letters are sent apart, in that order"
 
 test "a try with a wrong letter doesn't use up its round" {
   var hand = after_sending([fused])
-  tries = ["-.- -", "-.- --", "-.- --"].map(it => sending.review(letters("KM"), tapped(it)))
+  tries = ["-.- -", "-.- --", "-.- --"].map(it => review_group("KM", tapped(it)))
   for i, review in tries {
     hand.record(review, tries[..i])
     expect hand.rhythms.map(it => it.passes_left) == [[3, 2, 2][i]]
@@ -38,7 +36,7 @@ test "a try with a wrong letter doesn't use up its round" {
 test "her usual speed follows her latest sendings, and ignores one odd one" {
   var hand = Hand {}
   for dot in List.filled(40, 200) + [90, 100, 110, 100, 300] {
-    hand.record(sending.review([:k], tapped("-.-", dot: dot)), [])
+    hand.record(review_group("K", tapped("-.-", dot: dot)), [])
   }
 
   expect hand.usual_dot() == 100 and hand.dots.size == 20
@@ -73,13 +71,13 @@ test "a gap between words doesn't pass for one between letters, nor a group's fo
   hand.record(clean, [])
   hand.record(clean, [clean])
   expect counts(hand) == [(:word_gap, 2), (:fused(:s, :e), 2), (:fused(:e, :s), 3)]
-  hand.record(sending.review(letters("KMURMK"), perfect("KMU RMK")), [])
+  hand.record(review_group("KMURMK", perfect("KMU RMK")), [])
   expect counts(hand)[0] == (:word_gap, 2)
 }
 
 test "a letter that's left out, or words in the wrong order, list no rhythm and set no speed" {
   var hand = Hand {}
-  hand.record(sending.review(letters("KRESS"), Fist(100, 300, 50, 300).send("RESS")), [])
+  hand.record(review_group("KRESS", Fist(100, 300, 50, 300).send("RESS")), [])
   hand.record(review_words("SUM SEEKS SURE", perfect("SEEKS SUM SURE")), [])
   expect counts(hand) == [] and hand.usual_dot() == 120 and hand.sendings == 2
 }
@@ -88,8 +86,7 @@ test "a try with a wrong letter neither restarts a count nor takes one off, nor 
   var hand = Hand { rhythms: [Trouble { what: :long_dot(:k), passes_left: 2 }] }
   var heavy = perfect("KMTK")
   heavy[1].length = 230
-  tries =
-    [heavy, perfect("KMTK"), perfect("KMMK")].map(tones => sending.review(letters("KMMK"), tones))
+  tries = [heavy, perfect("KMTK"), perfect("KMMK")].map(tones => review_group("KMMK", tones))
   expect tries[0].faulty_rhythms() == [:long_dot(:k)]
   expect tries[0].wrong().map(it => it.letter) == [:m]
   for i, review in tries {
@@ -112,7 +109,7 @@ fn Try.review(self) -> Review {
   var tones = tapped(sketch, dot: @dot)
   if @is_heavy { tones[1].length = 23 * @dot / 10 }
   if @is_fused { tones[3].gap = @dot }
-  sending.review(letters("KMMK"), tones)
+  review_group("KMMK", tones)
 }
 
 fn after_rounds(rounds: [List<Try>]) -> Hand {

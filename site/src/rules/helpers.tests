@@ -5,6 +5,7 @@ import ./drill { Drill }
 import ./ear { Ear }
 import ./own_words { OwnWords }
 import ./progress { Progress }
+import ./reviewing
 import ./sending { Review }
 import ./timing { Tone }
 import ./word_copying
@@ -93,6 +94,8 @@ pub fn lopsided_group(seed: u32) -> Group {
 }
 
 pub fn text_of(drill: Drill) -> Text { drill.groups.map(group => morse.spell(group)).join(" ") }
+
+pub fn review_group(text: Str, tones: [Tone]) -> Review { reviewing.review(letters(text), tones) }
 
 pub fn review_words(text: Str, tones: [Tone]) -> Review { round_of(text).review(tones) }
 

@@ -5,6 +5,11 @@ import ./reading { Dot }
 import ./sending { Attempt, Fault, Verdict }
 import ./timing { Tone }
 
+// Whether there's a count for each letter, and each tone is counted once.
+pub spec fn accounts_for(counts: [Size], meant: [Letter], tones: [Tone]) -> Bool {
+  counts.size == meant.size and counts.sum() == tones.size
+}
+
 // Whether a flag gives the true length of a tone or a gap, on the wrong side of two dots.
 pub spec fn is_mistimed(fault: Fault, tones: [Tone], dot: Dot) -> Bool {
   tone = tones.get(fault.at) else return false

@@ -1,5 +1,5 @@
 import ./copying
-import ./helpers { learner, letters, sketch_of, tapped }
+import ./helpers { learner, letters, review_group, sketch_of, tapped }
 
 test "a real mix-up meets the conditions of the claim about three groups" {
   right = copying.mark(letters("KMMK"), "KMMK")
@@ -10,13 +10,13 @@ test "a real mix-up meets the conditions of the claim about three groups" {
 test "her sending record has only letters that have arrived" (meant: [Letter; 2]) {
   var learned = learner(each(2, 5))
   fused = tapped(sketch_of(meant).replace(" ", ""))
-  learned.record_sending(sending.review(meant, fused), [])
+  learned.record_sending(review_group(morse.spell(meant), fused), [])
   listed = learned.hand.rhythms.flat_map(it => it.what.letters()) + learned.hand.tallies.keys()
   expect listed.all(letter => learned.ear.knows(letter))
 }
 
 test "a real flag meets the conditions of the claim about two rounds" {
-  fused = sending.review(letters("KM"), tapped("-.---"))
-  retries = List.filled(3, sending.review(letters("KM"), tapped("-.- --")))
+  fused = review_group("KM", tapped("-.---"))
+  retries = List.filled(3, review_group("KM", tapped("-.- --")))
   expect flag_outlasts_two_rounds(Progress(), :fused(:k, :m), [[fused] + retries, retries, retries])
 }

@@ -91,34 +91,10 @@ fn pooled_dot(found: [Run]) -> Dot? {
   typical(samples.dots + samples.dashes + samples.inner_gaps)
 }
 
-// Measures her dot when the marks are those that she meant, however they came out. Her dots, her
-// dashes and her gaps inside letters each give a measure, and the middle one is taken, so that a
-// habit in one of them doesn't move the ruler that it's judged by. `words` has the word that each
-// letter is in.
-pub fn own_dot(meant: [Run], words: [Int]) -> Dot? {
-  samples = samples_in(meant)
-  (by_dots, by_dashes) = (typical(samples.dots), typical(samples.dashes))
-  by_gaps = typical(samples.inner_gaps)
-  by_tones = try (by_dots else by_dashes)
-
-  // The gaps between letters stand in for a measure that's missing. But she may wait as long as she
-  // likes there, so they can't side with inner gaps that are only a little open.
-  has_one_mark = by_dots is none or by_dashes is none
-  if has_one_mark and by_gaps is some(gap) and by_tones <= gap < 2 * by_tones { return by_tones }
-
-  var letter_gaps = List<Int>()
-  for i in 1..meant.size {
-    if words[i] == words[i - 1] { letter_gaps.push(meant[i].tones[0].gap / 3) }
-  }
-
-  measures = [by_dots, by_dashes, by_gaps, typical(letter_gaps)].filter_map(it => it)
-  if measures.size < 3 { by_tones } else { measures[..3].sorted()[1] }
-}
-
 // The length of a dot, going by each tone and gap.
-data Samples { dots: List<Int> = [], dashes: List<Int> = [], inner_gaps: List<Int> = [] }
+pub data Samples { dots: List<Int> = [], dashes: List<Int> = [], inner_gaps: List<Int> = [] }
 
-fn samples_in(letters: [Run]) -> Samples {
+pub fn samples_in(letters: [Run]) -> Samples {
   var samples = Samples {}
   for run in letters {
     for i, tone in run.tones {
@@ -134,7 +110,7 @@ fn samples_in(letters: [Run]) -> Samples {
 }
 
 // The average of the middle half, which a stray fault doesn't move.
-fn typical(samples: [Int]) -> Dot? {
+pub fn typical(samples: [Int]) -> Dot? {
   if samples.is_empty() { return none }
   middle = samples.sorted()[samples.size / 4..samples.size - samples.size / 4]
   max(middle.sum() / middle.size, 1)

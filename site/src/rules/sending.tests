@@ -1,10 +1,11 @@
 import random
 import ./helpers {
-  Fist, HumanDot, any_round, letters, lopsided_group, perfect, review_words, sketch_of, spaced,
-  steady_fist, tapped, text_of, wobbled,
+  Fist, HumanDot, any_round, letters, lopsided_group, perfect, review_group, review_words,
+  sketch_of, spaced, steady_fist, tapped, text_of, wobbled,
 }
+import ./reviewing { review }
 
-fn reviewed(meant: Str, sketch: Str) -> Review { review(letters(meant), tapped(sketch)) }
+fn reviewed(meant: Str, sketch: Str) -> Review { review_group(meant, tapped(sketch)) }
 
 fn verdicts(meant: Str, sketch: Str) -> List<Verdict> {
   reviewed(meant, sketch).attempts.map(attempt => attempt.verdict)
@@ -19,7 +20,7 @@ test "a short gap fuses two letters" {
 test "a long dot becomes a dash, and doesn't change the speed" {
   var tones = tapped("-- -.-")
   tones[3].length = 220
-  sent = review(letters("MK"), tones)
+  sent = review_group("MK", tones)
   expect sent.faults() == [Fault { rhythm: :long_dot(:k), at: 3, ms: 220 }]
   expect sent.read_as() == "MO" and sent.dot == 100
 }
@@ -88,7 +89,7 @@ test "any tapping is shared out whole, and is clean just when it reads as meant"
   meant = each("E", "TE", "KMU")
   few = strokes[..min(strokes.size, 12)]
   tones = few.map(((gap, length)) => Tone { gap: Int(gap) * 4, length: Int(length) * 4 })
-  sent = review(letters(meant), tones)
+  sent = review_group(meant, tones)
   expect sent.attempts.flat_map(attempt => attempt.tones) == tones
   expect sent.is_clean() == (sent.read_as() == meant)
 }
@@ -137,19 +138,19 @@ test "flags run from left to right, and no tone or gap has two" (meant: [Letter;
 }
 
 test "a round of dashes alone, with open gaps, isn't taken for a string of slow dots" {
-  steady = review(letters("MMMM"), Fist(100, 300, 175, 300).send("MMMM"))
+  steady = review_group("MMMM", Fist(100, 300, 175, 300).send("MMMM"))
   expect steady.is_clean() and steady.read_as() == "MMMM"
   expect reviewed("TTTTTM", "- - - - - - -").faults()
     == [Fault { rhythm: :split(:m), at: 6, ms: 300 }]
 }
 
 test "a hand whose dots are all long is told so, and isn't blamed for its dashes or gaps" {
-  sent = review(letters("SURES"), Fist(220, 300, 100, 300).send("SURES"))
+  sent = review_group("SURES", Fist(220, 300, 100, 300).send("SURES"))
   expect sent.faulty_rhythms() == letters("SURE").map(letter => Rhythm.long_dot(letter))
 }
 
 test "a hand that lingers between all its strokes is told so, and isn't blamed for its dashes" {
-  sent = review(letters("KKMK"), Fist(100, 300, each(300, 250), 1000).send("KKMK"))
+  sent = review_group("KKMK", Fist(100, 300, each(300, 250), 1000).send("KKMK"))
   expect sent.faulty_rhythms() == [:split(:k), :split(:m)]
 }
 
@@ -226,7 +227,7 @@ test "a steady hand that's sending the round is read right after every tone" (se
 }
 
 test "the start of a letter isn't read as later letters at another speed" {
-  expect review(letters("5TTT5"), Fist(100, 400, 175, 500).tap("...")).read_as() == "S"
+  expect review_group("5TTT5", Fist(100, 400, 175, 500).tap("...")).read_as() == "S"
 }
 
 // Each letter that has tones, or a dash for one that she left out.
@@ -240,13 +241,13 @@ test "stopping after a mistimed letter flags that letter, and none that she neve
   me_u[4].length = 230
   k[2].gap = 250
   (sent, fault, reached) = each(
-    (review(letters("MKMM"), mk), Fault { rhythm: :long_dot(:k), at: 3, ms: 230 }, "MK--"),
+    (review_group("MKMM", mk), Fault { rhythm: :long_dot(:k), at: 3, ms: 230 }, "MK--"),
     (
       review_words("ME USE MUSE", me_u),
       Fault { rhythm: :long_dot(:u), at: 4, ms: 230 },
       "MEU------",
     ),
-    (review(letters("KMMK"), k), Fault { rhythm: :split(:k), at: 2, ms: 250 }, "K---"),
+    (review_group("KMMK", k), Fault { rhythm: :split(:k), at: 2, ms: 250 }, "K---"),
   )
   expect sent.faults() == [fault] and begun(sent) == reached and sent.dot == 100
   expect sent.wrong().all(it => it.tones.is_empty())
@@ -311,7 +312,7 @@ test "a fault before she stops is flagged as itself, whatever letters were still
 test "a wrong letter before she stops doesn't move her later tones on to letters never begun" {
   var tones = tapped("- -.-")
   tones[2].length = each(100, 230)
-  expect begun(review(letters("MKMMK"), tones)) == "MK---"
+  expect begun(review_group("MKMMK", tones)) == "MK---"
 }
 
 test "she isn't taken to have skipped on to a later word without pausing for it" {
@@ -320,13 +321,13 @@ test "she isn't taken to have skipped on to a later word without pausing for it"
 }
 
 test "a steady hand with open gaps that skips a letter isn't taken to have stopped, badly timed" {
-  sent = review(letters("WREPHQ"), Fist(50, 150, 87, 204).send("WREPQ"))
+  sent = review_group("WREPHQ", Fist(50, 150, 87, 204).send("WREPQ"))
   expect sent.faults().is_empty() and begun(sent) == "WREP-Q"
 }
 
 test "two letters in the wrong order are wrong, and aren't flagged" {
   (meant, sent, wrong) = each(("MSRES", "MSERS", "RE"), ("NFTKEN", "FNTKEN", "NF"))
-  found = review(letters(meant), perfect(sent))
+  found = review_group(meant, perfect(sent))
   expect found.faults().is_empty() and found.wrong().map(it => it.letter) == letters(wrong)
   expect found.read_as() == sent and found.dot == 100
 }
@@ -365,7 +366,7 @@ test "a swap of every two letters, at either end of a round, is wrong and has no
     for fist in [Fist(100, 300, 100, 300), Fist(40, 160, 20, 200), Fist(300, 900, 525, 900)] {
       for (before, after) in [("", "EE"), ("MM", "")] {
         (a, b) = (first.symbol, second.symbol)
-        sent = review(letters("{before}{a}{b}{after}"), fist.send("{before}{b}{a}{after}"))
+        sent = review_group("{before}{a}{b}{after}", fist.send("{before}{b}{a}{after}"))
         expect sent.faults().is_empty() and sent.wrong().map(it => it.letter) == [first, second]
       }
     }
@@ -375,7 +376,7 @@ test "a swap of every two letters, at either end of a round, is wrong and has no
 test "a timing fault elsewhere doesn't hide a swap" {
   var tones = perfect("FNTKEN")
   tones[8].length = each(230, 300)
-  sent = review(letters("NFTKEN"), tones)
+  sent = review_group("NFTKEN", tones)
   expect sent.faulty_rhythms() == [:long_dot(:k)] and sent.wrong().map(it => it.letter) == [:n, :f]
 }
 

@@ -2,9 +2,8 @@ import json
 import test_tabs { BrowserTab, css, open_tab }
 import ../operator { FakeSpeaker, answer, copy_first, heard_words, open_as, send }
 import ../rules/copying
-import ../rules/helpers { groups, learner, letters, perfect, tapped, word_learner }
+import ../rules/helpers { groups, learner, letters, perfect, review_group, tapped, word_learner }
 import ../rules/progress { Progress }
-import ../rules/sending
 import ../rules/word_copying
 import ../speaker { Speaker }
 
@@ -22,7 +21,7 @@ test "the logbook adds up her copies and her sendings separately" {
   for (sketch, dot) in [
     ("-.- --", 200), ("-.---", 60), ("-.---", 100), (". --", 80), ("-.---", 120),
   ] {
-    learned.record_sending(sending.review(letters("KM"), tapped(sketch, dot: dot)), [])
+    learned.record_sending(review_group("KM", tapped(sketch, dot: dot)), [])
   }
 
   tab = open_as(learned)

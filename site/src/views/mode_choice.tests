@@ -2,9 +2,8 @@ import json
 import test_tabs { BrowserTab, css, open_blank_tab }
 import ../operator { FakeSpeaker, answer, heard, heard_words, open_as }
 import ../rules/copying
-import ../rules/helpers { learner, letters }
+import ../rules/helpers { learner, letters, review_group }
 import ../speaker { Speaker }
-import ../rules/sending
 
 with test_tabs, Speaker = FakeSpeaker {}
 
@@ -24,7 +23,7 @@ test "Words opens at six letters, and says so until then" {
 test "a choice waits for the next round, and for a new letter's group, and outlasts a reload" {
   var learned = learner(6)
   learned.record_copy(copying.mark(letters("SSSSSSS"), "SSSSSSS"))
-  learned.record_sending(sending.review(letters("KS"), helpers.tapped("-.- .. .")), [])
+  learned.record_sending(review_group("KS", helpers.tapped("-.- .. .")), [])
   tab = open_as(learned)
   tab.click("Start listening")
   group = heard()

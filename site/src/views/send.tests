@@ -2,11 +2,10 @@ import random
 import test_tabs { BrowserTab, css, open_tab, wait }
 import ../operator { FakeSpeaker, answer, copy_first, heard, heard_words, open_as, send }
 import ../rules/helpers {
-  Fist, learner, letters, miss, perfect, spaced, tapped, wobbled, word_learner,
+  Fist, learner, miss, perfect, review_group, spaced, tapped, wobbled, word_learner,
 }
 import ../speaker { Speaker }
 import ../rules/progress { Mode, Progress }
-import ../rules/sending
 
 with test_tabs, Speaker = FakeSpeaker {}
 
@@ -220,7 +219,7 @@ fn reach_longest_round(tab: BrowserTab) -> Text {
 fn with_long_words() -> Progress {
   var learned = word_learner(36)
   miss(edit learned, "HOBBY")
-  learned.record_sending(sending.review(letters("NJ"), tapped("-..---")), [])
+  learned.record_sending(review_group("NJ", tapped("-..---")), [])
   learned
 }
 

@@ -2,8 +2,7 @@ import json
 import test_tabs { BrowserTab, css, open_tab }
 import ../operator { FakeSpeaker, answer, copy_first, heard, heard_words, open_as, send }
 import ../rules/copying
-import ../rules/helpers { learner, letters, miss, perfect, tapped, word_learner }
-import ../rules/sending
+import ../rules/helpers { learner, letters, miss, perfect, review_group, tapped, word_learner }
 import ../speaker { Speaker }
 
 with test_tabs, Speaker = FakeSpeaker {}
@@ -96,7 +95,7 @@ test "faulty sending is listed under timing, and leaves her listening as it was"
 
 test "only three troubles show at once" {
   var learned = learner(5)
-  learned.record_sending(sending.review(letters("KMURE"), tapped("-.---..-.-..")), [])
+  learned.record_sending(review_group("KMURE", tapped("-.---..-.-..")), [])
   tab = open_as(learned)
   expect tab.count(css(".trouble")) == 3 and tab.is_visible("1 more waiting")
   tab.click(css(".trouble:first-of-type"))
