@@ -9,8 +9,15 @@ import ./sharing
 import ./spacing
 import ./timing { Tone }
 
+// What she may have done.
+pub type Story =
+  | in_order  // She sent the round's strokes one after another, as far as she went.
+  | stopped   // She stopped early, and may have dropped or added strokes on the way.
+  | swapped   // She sent two neighbors in each other's places.
+  | closest   // She meant to send it all, and any letter that has no tones was skipped.
+
 // `counts` has how many tones each letter gets.
-pub data Explanation { dot: Dot, counts: List<Size>, has_swap: Bool = false }
+pub data Explanation { story: Story, dot: Dot, counts: List<Size> }
 
 pub fn likeliest(meant: [Letter], tones: [Tone], breaks: [Int]) -> Explanation {
   proved require not meant.is_empty()
@@ -21,36 +28,33 @@ pub fn likeliest(meant: [Letter], tones: [Tone], breaks: [Int]) -> Explanation {
   so_far = sending.judge(meant, tones, breaks, as_meant.counts, as_meant.dot)
   if so_far.is_clean() { return as_meant }
   may_have_stopped = tones.size < morse.count_marks(meant)
-  if may_have_stopped and count_mistakes(so_far) == 0 { return as_meant }
+  if may_have_stopped and count_mistakes(:in_order, so_far) == 0 { return as_meant }
 
-  // The first of these wins a tie, so stopping goes before skipping.
-  var ways = List<Explanation>()
   dot = measuring.measure_dot(meant, tones, breaks)
+  var ways = List<Explanation>()
   if may_have_stopped {
-    counts = sharing.up_to_stop(meant, tones, breaks, dot)
-    ways = [as_meant, Explanation { dot, counts }]
+    to_stop = sharing.up_to_stop(meant, tones, breaks, dot)
+    ways = [as_meant, Explanation { story: :stopped, dot, counts: to_stop }]
   }
 
   ways += swaps(meant, tones, breaks)
-  ways.push(Explanation { dot, counts: sharing.closest(meant, tones, breaks, dot).0 })
+  (closest, _) = sharing.closest(meant, tones, breaks, dot)
+  ways.push(Explanation { story: :closest, dot, counts: closest })
 
+  // The fewest mistakes win, then a try that's finished, and then the first of these ways. So
+  // stopping goes before skipping.
   ways.min_by(way => {
     sent = sending.judge(meant, tones, breaks, way.counts, way.dot)
-
-    // A swap makes two letters wrong, but it's one mistake.
-    mistakes = count_mistakes(sent) - (if way.has_swap { 1 } else { 0 })
-    (mistakes, is_unfinished(sent))
+    (count_mistakes(way.story, sent), is_unfinished(sent))
   }) else panic("there's always a closest match")
 }
 
-// Takes each tone for the stroke that belongs in its place.
 fn in_order(order: [Letter], tones: [Tone], breaks: [Int]) -> Explanation {
   proved require not order.is_empty()
+  claim accounts_for(result.counts, order, tones)
 
-  Explanation {
-    dot: measuring.implied_dot(order, tones, breaks),
-    counts: sharing.in_order(order, tones),
-  }
+  dot = measuring.implied_dot(order, tones, breaks)
+  Explanation { story: :in_order, dot, counts: sharing.in_order(order, tones) }
 }
 
 // Finds two neighbors that she sent in each other's places, and well timed. If they have as many
@@ -71,21 +75,34 @@ fn swaps(meant: [Letter], tones: [Tone], breaks: [Int]) -> List<Explanation> {
     order.swap(at - 1, at)
     way = in_order(order, tones, breaks)
     if reading.runs(tones[from..to], way.dot).map(run => run.marks) == [second, first] {
-      ways.push(Explanation { ..way, has_swap: true })
+      ways.push(Explanation { ..way, story: :swapped })
     }
   }
 
   ways
 }
 
-// Neither stopping nor skipping counts, so skipping wins only if it saves some other mistake.
-// A near miss is no better as the stroke of a later letter, so it doesn't count either. But if her
-// timing is even, only a badly measured dot can make one.
-fn count_mistakes(sent: Review) -> Int {
+// sharing.stet's costs can't choose a story. They add up letter by letter, so that every sharing
+// can be searched, and so can't see a swap or her spacing of words. They also charge for a letter
+// with no tones, which would always favor stopping. This count is of a finished review, and neither
+// stopping nor skipping adds to it, so skipping wins only if it saves some other mistake.
+fn count_mistakes(story: Story, sent: Review) -> Int {
+  count_clear_flags(sent) + count_wrong_letters(story, sent) + count_rushed_words(sent)
+}
+
+// A near miss is no better as the stroke of a later letter, so it doesn't count. But if her timing
+// is even, only a badly measured dot can make one.
+fn count_clear_flags(sent: Review) -> Int {
   is_even = is_evenly_timed(sent.tones)
-  flags = sent.faults().count(fault => is_even or not is_near_miss(fault, sent.dot))
-  wrong = sent.wrong().count(attempt => not attempt.tones.is_empty())
-  flags + wrong + count_rushed_words(sent) - (if ends_mid_letter(sent) { 1 } else { 0 })
+  sent.faults().count(fault => is_even or not is_near_miss(fault, sent.dot))
+}
+
+// A swap makes two letters wrong, but it's one mistake. A letter that she stopped in is none.
+fn count_wrong_letters(story: Story, sent: Review) -> Int {
+  var count: Int = sent.wrong().count(attempt => not attempt.tones.is_empty())
+  if story == :swapped { count -= 1 }
+  if ends_mid_letter(sent) { count -= 1 }
+  count
 }
 
 // A short gap between words gets no flag beside a missing letter, but it's still a mistake.
@@ -100,17 +117,30 @@ fn count_rushed_words(sent: Review) -> Int {
   count
 }
 
-// Whether a length is nearer to two dots than to one or three. That says nothing of a fused gap,
-// which may be just like the others inside her letters.
+// These lengths are in hundredths of a dot. A near miss is nearer to two dots than to one or three.
+const shortest_near_miss = 150
+const longest_near_miss = 250
+
+// Even timing is within a quarter of a dot of a steady hand's tones, and of its gaps between
+// letters. Inside a letter, such a hand's gaps may be well open.
+const longest_even_dot = 125
+const longest_even_inner_gap = 175
+const shortest_even_dash = 275
+const shortest_even_letter_gap = 275
+
+// A fused gap is never one, since it may be just like the others inside her letters.
 fn is_near_miss(fault: Fault, dot: Dot) -> Bool {
-  fault.rhythm is :split(_) | :long_dot(_) | :short_dash(_) and 3 * dot <= 2 * fault.ms <= 5 * dot
+  fault.rhythm is :split(_) | :long_dot(_) | :short_dash(_)
+    and shortest_near_miss * dot <= 100 * fault.ms <= longest_near_miss * dot
 }
 
-// Whether each length is one that a steady hand could have, taking her shortest tone for a dot.
+// Whether each length is plainly short or plainly long, taking her shortest tone for a dot.
 fn is_evenly_timed(tones: [Tone]) -> Bool {
   dot = tones.map(tone => tone.length).min() else return true
-  not tones.any(tone => 5 * dot < 4 * tone.length < 11 * dot)
-    and not tones[1..].any(tone => 7 * dot < 4 * tone.gap < 11 * dot)
+  not tones.any(it => longest_even_dot * dot < 100 * it.length < shortest_even_dash * dot)
+    and not tones[1..].any(
+      it => longest_even_inner_gap * dot < 100 * it.gap < shortest_even_letter_gap * dot
+    )
 }
 
 fn is_unfinished(sent: Review) -> Bool {

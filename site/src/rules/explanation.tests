@@ -18,5 +18,6 @@ test "a try with all its strokes and up to three timing faults gets the closest 
   (meant, breaks, sent) = (drill.letters(), drill.breaks(), wobbled(tones, seed))
   dot = measuring.measure_dot(meant, sent, breaks)
   (counts, _) = sharing.closest(meant, sent, breaks, dot)
-  expect likeliest(meant, sent, breaks) == Explanation { dot, counts }
+  way = likeliest(meant, sent, breaks)
+  expect way.dot == dot and way.counts == counts and way.story != :swapped
 }
