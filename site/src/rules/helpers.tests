@@ -6,7 +6,7 @@ import ./ear { Ear }
 import ./own_words { OwnWords }
 import ./progress { Progress }
 import ./reviewing
-import ./sending { Review }
+import ./sending { Review, Verdict }
 import ./timing { Tone }
 import ./word_copying
 import ./words
@@ -98,6 +98,12 @@ pub fn text_of(drill: Drill) -> Text { drill.groups.map(group => morse.spell(gro
 pub fn review_group(text: Str, tones: [Tone]) -> Review { reviewing.review(letters(text), tones) }
 
 pub fn review_words(text: Str, tones: [Tone]) -> Review { round_of(text).review(tones) }
+
+pub fn reviewed(meant: Str, sketch: Str) -> Review { review_group(meant, tapped(sketch)) }
+
+pub fn verdicts(meant: Str, sketch: Str) -> List<Verdict> {
+  reviewed(meant, sketch).attempts.map(attempt => attempt.verdict)
+}
 
 // From 30 words a minute down to 4.
 pub type HumanDot = Int where 40 <= it <= 300
