@@ -105,6 +105,10 @@ pub fn judge(meant: [Letter], tones: [Tone], breaks: [Int], counts: [Size], dot:
       == is_run_together(fault, result.attempts, result.dot)
   }
 
+  claim every fault in result.faults() {
+    fault.rhythm == :word_gap or is_mistimed(fault, tones, dot)
+  }
+
   attempts = judge_letters(meant, tones, breaks, counts, dot)
   proof flags_are_mistimed(attempts, dot)
   Review { tones, dot, attempts, short_gaps: spacing.short_gaps(attempts, dot) }
