@@ -3,6 +3,7 @@ import ./helpers {
   learner, letters, miss, own_list, perfect, review_group, review_words, spaced, tapped,
   word_learner,
 }
+import ./words
 
 fn spelled(learned: Progress, seed: Int) -> Text {
   var rng = random.new(seed)

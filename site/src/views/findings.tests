@@ -1,5 +1,8 @@
 import test_tabs { BrowserTab, css, wait }
-import ../operator { FakeSpeaker, answer, copy_first, heard, heard_words, last_tones, open_as, open_with_first_group, send }
+import ../operator {
+  FakeSpeaker, answer, copy_first, heard, heard_words, last_tones, open_as, open_with_first_group,
+  send,
+}
 import ../rules/helpers { learner, perfect, spaced, tapped, word_learner }
 import ../rules/progress { Progress }
 import ../rules/timing

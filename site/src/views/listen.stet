@@ -77,10 +77,10 @@ view Lamps(drill: Drill) {
 
   <div class="lamps" aria-hidden="true">
     if drill.mode == :words {
-      for start in [0] + drill.breaks() { <i class="word" class.lit={start < @lit}></i> }
+      for start in [0] + drill.group_starts() { <i class="word" class.lit={start < @lit}></i> }
     } else {
       for i in 0..drill.letters().size {
-        <i class.lit={i < @lit} class.new-group={drill.starts_later_group(i)}></i>
+        <i class.lit={i < @lit} class.new-group={drill.group_starts().has(i)}></i>
       }
     }
   </div>
@@ -107,7 +107,7 @@ pub view CopyResult(drill: Drill, marks: Marks) {
     <ol class="hearings">
       match marks {
         :letters(hearings) => for i, hearing in hearings key i {
-          <li class.missed={not hearing.is_right()} class.new-group={drill.starts_later_group(i)}>
+          <li class.missed={not hearing.is_right()} class.new-group={drill.group_starts().has(i)}>
             <b>{hearing.played.symbol}</b>
             <Code letter={hearing.played}/>
             <small>{remark(hearing)}</small>

@@ -1,5 +1,7 @@
 import test_tabs { css, open_tab, wait }
-import ../operator { FakeSpeaker, answer, heard, heard_words, last_tones, open_as, open_with_first_group }
+import ../operator {
+  FakeSpeaker, answer, heard, heard_words, last_tones, open_as, open_with_first_group,
+}
 import ../rules/helpers { learner, word_learner }
 import ../speaker { Speaker }
 import ../rules/timing

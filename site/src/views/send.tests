@@ -1,7 +1,9 @@
 import random
 import test_tabs { BrowserTab, css, open_tab, wait }
 import ../operator { FakeSpeaker, answer, copy_first, heard, heard_words, open_as, send }
-import ../rules/helpers { Fist, learner, miss, perfect, review_group, spaced, tapped, wobbled, word_learner }
+import ../rules/helpers {
+  Fist, learner, miss, perfect, review_group, spaced, tapped, wobbled, word_learner,
+}
 import ../speaker { Speaker }
 import ../rules/progress { Mode, Progress }
 
