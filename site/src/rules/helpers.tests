@@ -176,6 +176,13 @@ pub fn miss(edit learned: Progress, text: Str) {
   learned.record_words(word_copying.mark(groups(text), "? ".repeat(groups(text).size)))
 }
 
+// Records a try in which these two letters were fused.
+pub fn fuse(edit learned: Progress, text: Str) {
+  var tones = perfect("K{text}K")
+  tones[perfect("K{text[..1]}").size].gap = 100
+  learned.record_sending(review_group("K{text}K", tones), [])
+}
+
 // Her pairs and the groups that each has to go, as in "KM 3, US 2".
 pub fn pairs_of(heard: Ear) -> Text {
   heard.pairs
@@ -187,4 +194,14 @@ pub fn own_list(text: Str) -> OwnWords {
   var own = OwnWords()
   for word in text.words() { own.add(letters(word)) }
   own
+}
+
+// The words or groups of so many rounds, drawn for her one after another.
+pub fn rounds(learned: Progress, own: Str = "", count: Size = 60) -> List<List<Text>> {
+  var rng = random.new(0)
+  entries = own_list(own)
+  List.filled_by(
+    count,
+    _ => drill.next(learned, entries, edit rng).groups.map(word => morse.spell(word)),
+  )
 }
