@@ -15,11 +15,16 @@ pub fn Run.symbol(self) -> Text { "{@letter()?.symbol else "?"}" }
 // A short tone or gap should last one dot and a long one three, so the line is drawn at two.
 pub fn is_long(ms: Int, dot: Dot) -> Bool { ms >= 2 * dot }
 
-// Words should be seven dots apart, and a beginner's letters are often more than three.
-pub fn is_word_gap(ms: Int, dot: Dot) -> Bool { ms >= 6 * dot }
-
 pub fn mark_of(tone: Tone, dot: Dot) -> Mark {
   if is_long(tone.length, dot) { :dash } else { :dot }
+}
+
+pub fn has_mark(tones: [Tone], mark: Mark, dot: Dot) -> Bool {
+  tones.any(tone => mark_of(tone, dot) == mark)
+}
+
+pub fn has_both_marks(tones: [Tone], dot: Dot) -> Bool {
+  has_mark(tones, :dot, dot) and has_mark(tones, :dash, dot)
 }
 
 pub fn runs(tones: [Tone], dot: Dot) -> List<Run> {
@@ -68,7 +73,7 @@ fn misfit(tones: [Tone], dot: Dot, expected: Dot) -> F64 {
 }
 
 // Chooses among dots that all fit the tones, in the way that `guess_dot` settles a close call.
-pub fn likeliest(dots: [Dot], tones: [Tone], expected: Dot) -> Dot? {
+pub fn choose_dot(dots: [Dot], tones: [Tone], expected: Dot) -> Dot? {
   best = try dots.min_by(dot => {
     surprise_weight * distance(dot, expected) + letter_gap_cost * F64(runs(tones, dot).size)
   })

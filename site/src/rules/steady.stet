@@ -1,5 +1,6 @@
-// Finds the dot of a steady hand, which keeps one length for each part of a message. Its gaps can
-// be far from the textbook's, so they may rule a reading out, but they never measure the dot.
+// Finds the dot of a steady hand on the free key. It keeps one length for each part of a message.
+// Its gaps can be far from the textbook's, so they may rule a reading out, but they never measure
+// the dot.
 import ./reading { Dot }
 import ./timing { Tone }
 
@@ -7,7 +8,7 @@ import ./timing { Tone }
 // nearly steady hand gets the most, and has narrower limits, so that short and long never overlap.
 pub table Steadiness | slack: Int | shortest_dot: Int | longest_dot: Int {
   exactly            | 0          | 40                | 300
-  roughly            | 15         | 40                | 300
+  very_nearly        | 15         | 40                | 300
   nearly             | 20         | 60                | 250
 }
 
@@ -15,15 +16,20 @@ type Part = dot | dash | inner_gap | letter_gap | word_gap
 
 // The least and the most that a part may last, in hundredths of a dot.
 table limits_of(part: Part, steadiness: Steadiness) -> (Int, Int?) {
-  :dot        | _        => (100, 100)
-  :dash       | _        => (300, 400)
-  :inner_gap  | :nearly  => (50, 125)
-  :inner_gap  | _        => (50, 175)
-  :letter_gap | :nearly  => (300, 400)
-  :letter_gap | _        => (300, 500)
-  :word_gap   | :roughly => (700, none)
-  :word_gap   | _        => (1000, none)
+  :dot        | _            => (100, 100)
+  :dash       | _            => (300, 400)
+  :inner_gap  | :nearly      => (50, 125)
+  :inner_gap  | _            => (50, 175)
+  :letter_gap | :nearly      => (300, 400)
+  :letter_gap | _            => (300, 500)
+  :word_gap   | :very_nearly => (700, none)
+  :word_gap   | _            => (1000, none)
 }
+
+// What starts a new word on the free key. Words should be seven dots apart, and a beginner's
+// letters are often more than three. Practice knows where its words end, and has its rule in
+// spacing.stet.
+pub fn is_long_pause(ms: Int, dot: Dot) -> Bool { ms >= 6 * dot }
 
 // The dot of the steady hand that sent these tones, if one could have. Tones of one length may fit
 // several, and then this is the one nearest `usual`.
@@ -93,6 +99,6 @@ fn parts_of(tones: [Tone], ruler: Dot) -> List<(Part, Int)> {
 
 fn gap_part(ms: Int, ruler: Dot) -> Part {
   // A slow gap between letters can last all of six quick dots, and the ruler was rounded down.
-  if reading.is_word_gap(ms, ruler + 1) { return :word_gap }
+  if is_long_pause(ms, ruler + 1) { return :word_gap }
   if reading.is_long(ms, ruler) { :letter_gap } else { :inner_gap }
 }

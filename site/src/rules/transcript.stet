@@ -1,15 +1,16 @@
 // Decodes whatever she cares to send. Each word is read at its own speed and then left alone, so
 // speeding up or slowing down doesn't garble what came before. But words whose tones are all of one
 // length may be misread, so they stay open while later tones could put them right.
+import ./free_dot { Clues, keeps_time }
 import ./morse { Mark }
-import ./reading { Dot, Run }
-import ./steady
+import ./reading { Dot, Run, has_both_marks, has_mark }
+import ./steady { is_long_pause }
 import ./strip { Strip }
 import ./timing { Tone }
 
-// Guessing an unsteady hand's speed takes longer with each tone, so its endless word is settled in
-// pieces. Each piece ends between two letters, if it can.
-const most_open_tones = 60
+// An unsteady hand's speed has to be guessed, so its endless word is settled in pieces. Each piece
+// ends between two letters, if it can.
+const most_open_tones = free_dot.most_guessed_tones
 
 data Measured { run: Run, dot: Dot }
 
@@ -33,37 +34,9 @@ pub fn Transcript.is_empty(self) -> Bool { @open.is_empty() }
 
 pub fn Transcript.dot(self) -> Dot { @dot_for(@open) }
 
-// While her hand stays nearly steady, a guess stands only if it gets these tones' letters right.
-fn Transcript.dot_for(self, tones: [Tone]) -> Dot {
-  guess = @guessed_dot()
-  sure = steady.sure_dot(@sample + @open) else (steady.sure_dot(@open) else guess)
-  if sure == guess or reading.runs(tones, sure) == reading.runs(tones, guess) {
-    guess
-  } else {
-    sure
-  }
-}
-
-fn Transcript.guessed_dot(self) -> Dot {
-  if steady.exact_dot(@open, @expected) is some(dot) {
-    // After a change of speed, the nearest reading of tones of one length isn't the likeliest.
-    if @settled.is_empty() or dot == @expected or has_both_marks(@open, dot) { return dot }
-  }
-
-  likely_dot(@open, @expected)
-}
-
-fn likely_dot(tones: [Tone], expected: Dot) -> Dot {
-  if reading.likeliest(steady.dots(tones, :roughly), tones, expected) is some(dot) { return dot }
-  near = steady.dots(tones, :nearly)
-  fitted = reading.likeliest(near, tones, expected) else return reading.guess_dot(tones, expected)
-
-  // A looser hand's dots may be nearly steady only if they're taken for dashes. So unless it would
-  // be too slow, a plain guess has a say in which mark tones of one kind are.
-  if has_both_marks(tones, fitted) or tones.size > most_open_tones { return fitted }
-  guess = reading.guess_dot(tones, expected)
-  if has_both_marks(tones, guess) { return fitted }
-  reading.likeliest(near + [guess], tones, expected) else fitted
+fn Transcript.dot_for(self, shown: [Tone]) -> Dot {
+  has_settled = not @settled.is_empty()
+  free_dot.find(Clues { open: @open, sample: @sample, expected: @expected, has_settled }, shown)
 }
 
 fn Transcript.runs_with(self, tones: [Tone]) -> List<Measured> {
@@ -71,7 +44,7 @@ fn Transcript.runs_with(self, tones: [Tone]) -> List<Measured> {
 }
 
 fn Transcript.unsettled(self, tones: [Tone], dot: Dot) -> List<Measured> {
-  measured(@doubtful, likely_dot(@doubtful, dot)) + measured(tones, dot)
+  measured(@doubtful, free_dot.unsteady(@doubtful, dot)) + measured(tones, dot)
 }
 
 fn measured(tones: [Tone], dot: Dot) -> List<Measured> {
@@ -106,7 +79,7 @@ fn Transcript.settle(edit self, end: Int, dot: Dot) {
 fn Transcript.end_of_sure_words(self, dot: Dot) -> Int? {
   var starts = List<Int>()
   for i in 1..@open.size {
-    if reading.is_word_gap(@open[i].gap, dot) { starts.push(i) }
+    if is_long_pause(@open[i].gap, dot) { starts.push(i) }
   }
 
   newest = @open.size - 1
@@ -128,7 +101,7 @@ fn Transcript.end_of_sure_words(self, dot: Dot) -> Int? {
 // Earlier words and long dashes can stretch `dot`, so this measures a pause by the word's own.
 fn is_ended_by(word: [Tone], pause: Int, dot: Dot) -> Bool {
   own = word.last_where(tone => reading.mark_of(tone, dot) == :dot) else return false
-  reading.is_long(pause, dot) and reading.is_word_gap(pause, max(own.length, 1))
+  reading.is_long(pause, dot) and is_long_pause(pause, max(own.length, 1))
 }
 
 fn Transcript.end_of_piece(self, dot: Dot) -> Int? {
@@ -140,25 +113,11 @@ fn Transcript.end_of_piece(self, dot: Dot) -> Int? {
   if newest - letter_start < limit { letter_start } else { newest }
 }
 
-fn keeps_time(tones: [Tone]) -> Bool {
-  not steady.dots(tones, :roughly).is_empty() or not steady.dots(tones, :nearly).is_empty()
-}
-
-fn has_mark(tones: [Tone], mark: Mark, dot: Dot) -> Bool {
-  tones.any(tone => reading.mark_of(tone, dot) == mark)
-}
-
-fn has_both_marks(tones: [Tone], dot: Dot) -> Bool {
-  has_mark(tones, :dot, dot) and has_mark(tones, :dash, dot)
-}
-
 pub fn Transcript.message(self) -> Text {
   all = @runs_with(@open)
   var text = ""
   for i, it in all {
-    if i > 0 and reading.is_word_gap(it.run.tones[0].gap, min(it.dot, all[i - 1].dot)) {
-      text += " "
-    }
+    if i > 0 and is_long_pause(it.run.tones[0].gap, min(it.dot, all[i - 1].dot)) { text += " " }
 
     text += it.run.symbol()
   }
