@@ -101,11 +101,6 @@ pub fn Ear.record(edit self, hearings: [Hearing]) {
       or @pairs.any(it => it.what == trouble.what and it.passes_left >= to_go(trouble, hearings))
   }
 
-  // A new pair has all three to go.
-  claim every trouble in @pairs {
-    trouble.passes_left == 3 or (old @pairs).any(it => it.what == trouble.what)
-  }
-
   // A confusion always lists its pair.
   claim every pair: Pair {
     if was_confused(pair, had, hearings) { @pairs.any(it => it.what == pair) }

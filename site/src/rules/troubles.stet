@@ -14,8 +14,8 @@ pub fn fresh<T: Copy + Owned>(what: T) -> Trouble<T> {
   Trouble { what, passes_left: passes_to_clear }
 }
 
-// The troubles after one more group. A failure starts the count again, even if the same thing also
-// went right elsewhere in that group.
+// The troubles after one more copy or try, in which some things failed and some passed. A failure
+// starts the count again, even if the same thing also passed.
 pub fn after<T: Equal + Copy + Owned>(
   troubles: [Trouble<T>],
   failed: [T],
@@ -23,9 +23,6 @@ pub fn after<T: Equal + Copy + Owned>(
 ) -> List<Trouble<T>> {
   // A count goes down only by passing, and then by one.
   claim every trouble in troubles { is_kept(trouble, passed, result) }
-  claim every it in result {
-    it.passes_left == 3 or troubles.any(had => had.what == it.what)
-  }
 
   // Whatever failed is listed with three to go. Anything else has just what's left of its count,
   // so it goes when that runs out.

@@ -9,7 +9,7 @@ test "a trouble is listed once, with the newest first" {
   expect left_after([("aa", ""), ("b", "")]) == "b3 a3"
 }
 
-test "three groups in a row clear a trouble" {
+test "three passes in a row clear a trouble" {
   expect left_after([("ab", ""), ("", "aa"), ("", "a")]) == "a1 b3"
   expect left_after([("ab", ""), ("", "a"), ("", "a"), ("", "a")]) == "b3"
 }
