@@ -5,6 +5,8 @@ import ./reading { Dot }
 import ./sending { Attempt, Fault, Review }
 import ./timing { Tone }
 
+part proofs/spacing
+
 // The gap before a letter, which counts only if it and the one before had the right strokes.
 fn gap_before(i: Int, attempts: [Attempt]) -> Int? {
   if attempts[i - 1].verdict == :wrong or attempts[i].verdict == :wrong { return none }
@@ -34,19 +36,6 @@ pub fn usual_letter_gap(attempts: [Attempt]) -> Int? {
   }
 
   usual
-}
-
-proof fn middle_speaks_for_most(gaps: [Int], sorted: [Int], ms: Int) {
-  require not gaps.is_empty(), is_permutation(sorted, gaps), sorted.sorted((a, b) => a < b)
-
-  spec middle = (gaps.size - 1) / 2
-  claim (2 * ms < 3 * sorted[middle]) == is_under_most(ms, gaps)
-
-  if 2 * ms < 3 * sorted[middle] {
-    prove sorted[middle..].count(gap => 2 * ms < 3 * gap) == gaps.size - middle
-  } else {
-    prove sorted[..middle + 1].count(gap => 2 * ms < 3 * gap) == 0
-  }
 }
 
 pub fn is_short(ms: Int, usual: Int?, dot: Dot) -> Bool {
