@@ -71,19 +71,3 @@ h1 em, h2 > svg { color: var(--tint) }
 .speed { color: var(--muted-foreground) }
 .speed b { color: var(--hand) }
 .tapes { display: grid; grid-template-columns: minmax(0, 1fr); gap: 0.3rem }
-.controls { display: grid; grid-template-columns: 15rem 1fr; gap: 1rem 1.25rem }
-.beside { display: grid; align-content: space-between; gap: 0.75rem }
-.beside > .row { justify-content: end }
-
-@media (max-width: 40rem) {
-  .controls { grid-template-columns: 1fr }
-}
-
-/* The page leaves room for a docked key. */
-@media (max-width: 75rem) {
-  html:has(.dock) {
-    --dock-height: 7rem;
-    padding-bottom: var(--dock-height);
-    scroll-padding-bottom: var(--dock-height);
-  }
-}

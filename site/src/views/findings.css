@@ -1,11 +1,9 @@
 h2 { overflow-wrap: anywhere }
 
 /* Where the key isn't docked, a second line here would move it as she began another try. */
-@media not (max-width: 75rem) {
-  header[role="status"] { flex-wrap: nowrap; white-space: nowrap }
-  h2 { min-width: 0 }
-  h2 span { overflow: hidden; text-overflow: ellipsis; white-space: nowrap }
-}
+:global(.undocked) header[role="status"] { flex-wrap: nowrap; white-space: nowrap }
+:global(.undocked) h2 { min-width: 0 }
+:global(.undocked) h2 span { overflow: hidden; text-overflow: ellipsis; white-space: nowrap }
 
 .findings { display: grid; gap: 0.4rem; padding: 0 }
 .findings li { display: flex; gap: 0.55rem; margin: 0 }

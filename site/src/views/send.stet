@@ -1,4 +1,5 @@
 // The hand's half of a round: the key, and the tape of what she sends.
+import browser
 import icons { Icon }
 import ../keying
 import ../round
@@ -12,12 +13,23 @@ import ./parts { KeyHint }
 import ./straight_key { StraightKey }
 import ./tape { Tapes }
 
-// send.css docks the key at this width.
-const docked = "(max-width: 75rem)"
+// At this width a tape gives each word a line, which leaves no room for both her marks and the key.
+// So the key is docked. The style sheets go by the panel's class, and don't know the width.
+const narrow = "(max-width: 75rem)"
 
 pub view SendPanel(drill: Drill) {
+  var is_docked = Window.matches_media(narrow)
+
   // The review gives way as soon as the key goes down for another try.
   live finished = if keying.held is none { round.review } else { none }
+
+  task follow_width {
+    query = browser.window.match_media(narrow)
+    loop {
+      @is_docked = query.matches
+      _ = await query.next_change()
+    }
+  }
 
   // This shows as much of her sending as it can without losing sight of her marks.
   task show_with_marks {
@@ -29,12 +41,15 @@ pub view SendPanel(drill: Drill) {
   task show_findings {
     restart on round.review
 
-    if round.review is not none and Window.matches_media(docked) {
-      Window.scroll_into_view("controls")
-    }
+    if round.review is not none and @is_docked { Window.scroll_into_view("controls") }
   }
 
-  <section class="panel hand" aria-label="Hand">
+  <section
+    class="panel hand"
+    class.docked={@is_docked}
+    class.undocked={not @is_docked}
+    aria-label="Hand"
+  >
     if @finished is some(review) {
       <MarkedTapes drill={drill} review={review}/>
     } else {

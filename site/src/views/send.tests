@@ -294,6 +294,20 @@ test "on a phone, her marks and the key are both in view once her words are chec
   expect is_on_screen(tab, css(".findings"), width, key.y.to_int_clamped(0, height))
 }
 
+test "the key is docked up to 1,200 pixels, and follows a resize in the middle of a round" {
+  set_time_limit(120s)
+  tab = open_tab("/")
+  tab.resize(1201, 900)
+  _ = copy_first(tab)
+  beside_advice = tab.bounding_box("Morse key")
+  expect beside_advice.y + beside_advice.height < 800.0
+
+  tab.resize(1200, 900)
+  expect tab.bounding_box("Morse key").y > 790.0 and is_on_screen(tab, css("#key"), 1200, 900)
+  tab.resize(1201, 900)
+  expect tab.bounding_box("Morse key") == beside_advice
+}
+
 // The same text with a wrong letter at each of these places, which each get a button.
 fn misheard(text: Str, is_wrong: fn(Int) -> Bool) -> Text {
   List
