@@ -1,6 +1,28 @@
-import test_tabs { css, open_tab }
-import ./operator { FakeSpeaker, copy_first, open_as }
+import test_tabs { css, open_tab, wait }
+import ./operator { FakeSpeaker, answer, copy_first, heard, open_as, open_with_first_group, send }
 import ./rules/helpers { learner, perfect, word_learner }
+
+test "a first round goes as README.md tells it" with test_tabs, Speaker = FakeSpeaker {} {
+  tab = open_with_first_group("KMMK")
+  answer(tab, "KMKK")
+  expect tab.is_visible("You copied 3 of 4") and tab.texts(css("#pairs .name")) == ["K and M"]
+
+  var tones = perfect("KMMK")
+  tones[1].length = 240
+  send(tab, tones)
+  wait(1300ms)
+  expect tab.texts(css("#send-verdict, .speed, .findings p")) == [
+    "That read as OMMK",
+    "12 wpm, with a dot of 100 ms",
+    "A long dot in K became a dash. It lasted 2.4 dots. Aim for 1.",
+  ]
+  expect tab.texts(css(".flag")) == ["1"]
+  expect tab.texts(css("#rhythms .name"))[0].upper_ascii() == "SHORT DOTS IN K"
+
+  tab.press("enter")
+  answer(tab, heard())
+  expect tab.is_visible("Picked to practice short dots in K.")
+}
 
 test "every screen fits a phone, with all the letters" with test_tabs, Speaker = FakeSpeaker {} {
   set_time_limit(120s)
@@ -44,8 +66,8 @@ test "the page survives random use, with the browser's real audio" with test_tab
   set_time_limit(180s)
   tab = open_as(learner(9))
   tab.click("Start listening")
-  operator.answer(tab, "?")
-  operator.send(tab, perfect("K"))
+  answer(tab, "?")
+  send(tab, perfect("K"))
   tab.run_random_steps(60)
 }
 
@@ -53,7 +75,7 @@ test "a round of words survives random use" with test_tabs, Speaker = FakeSpeake
   set_time_limit(180s)
   tab = open_as(word_learner(27))
   tab.click("Start listening")
-  operator.answer(tab, "? K ?")
-  operator.send(tab, perfect("K"))
+  answer(tab, "? K ?")
+  send(tab, perfect("K"))
   tab.run_random_steps(40)
 }

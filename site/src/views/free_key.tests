@@ -1,6 +1,7 @@
 import test_tabs { css, open_tab, wait }
 import ../operator { FakeSpeaker, copy_first, send }
-import ../rules/helpers { Fist, perfect }
+import ../rules/helpers { Fist, groups, perfect }
+import ../rules/timing
 import ../speaker { Speaker }
 
 with test_tabs, Speaker = FakeSpeaker {}
@@ -58,6 +59,13 @@ test "her speed in Practice settles whether three even tones are TTT or a slow S
   tab.click("Free key")
   send(tab, slow.send("S"))
   expect tab.texts(css(".message")) == ["S"] and tab.texts(css(".speed")) == ["4 wpm"]
+}
+
+test "words that are sent with the page's stretched gaps are split, which is a known limit" {
+  tab = open_tab("/")
+  tab.click("Free key")
+  send(tab, timing.tones(groups("CQ DE ANNA"), 8))
+  expect tab.texts(css(".message")) == ["C Q D E A N N A"]
 }
 
 test "a half-typed copy waits for her return" {
