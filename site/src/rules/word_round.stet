@@ -139,6 +139,10 @@ fn Picks.has_core(self, core: [Letter]) -> Bool {
 // A word that's already there takes no second place.
 fn Picks.add_word(edit self, word: Word) {
   proved require @needs_word() and @heard.knows_all(word)
+  claim identical(self, Picks { ..old self, plain: @plain })
+  claim every other: Word {
+    @plain.has(other) == ((old @plain).has(other) or other == word)
+  }
 
   if not @plain.has(word) { @plain.push(word) }
 }
@@ -168,6 +172,10 @@ fn Picks.fit_rhythm(edit self, rhythms: [Rhythm], stock: Stock, edit rng: Rng) -
   claim if result is some(rhythm) { @has_core(rhythm.letters()) }
   claim identical(@heard, old @heard) and (@sign is none) == (old @sign is none)
   claim every word in old @plain { @plain.has(word) }
+  claim every word in @plain {
+    (old @plain).has(word) or stock.fillers.has(word) or stock.hers.has(word)
+  }
+
   claim if old @sign is some(sign) and sign.is_hers { @sign == sign }
 
   for rhythm in rhythms {
@@ -193,6 +201,7 @@ fn Picks.fill_up(edit self, fillers: [Word], edit rng: Rng) {
   proved require every word in fillers { @heard.knows_all(word) }
   claim not @needs_word() and identical(self, Picks { ..old self, plain: @plain })
   claim every word in old @plain { @plain.has(word) }
+  claim every word in @plain { (old @plain).has(word) or fillers.has(word) }
 
   while @needs_word() {
     others = fillers.filter(word => not @plain.has(word))
