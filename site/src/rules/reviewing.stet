@@ -1,10 +1,12 @@
-// Takes a try from its tones to its flags. Each file below calls only those that come after it.
+// Takes a try from its tones to its flags, in these steps.
 //
-//   explanation.stet  chooses what she most likely did, which settles her dot and whose each tone is
-//   measuring.stet    measures her dot for it
-//   sharing.stet      shares the tones out among the letters for it
-//   sending.stet      then gives each letter its flags and its verdict
-//   spacing.stet      and flags the gaps between words
+//   1. measuring.stet measures her dot.
+//   2. sharing.stet shares her tones out among the letters, in a few different ways.
+//   3. explanation.stet, which runs those two steps, chooses the likeliest way.
+//   4. sending.stet gives each letter its flags and its verdict.
+//   5. spacing.stet flags the gaps between words.
+//
+// Steps 1 and 3 also have sending.stet judge the ways that they're weighing.
 import ./explanation
 import ./judgment { are_judged, is_mistimed, is_run_together }
 import ./morse { Letter }
